@@ -1,0 +1,15 @@
+# Notes
+
+## Open questions about the spec
+- **What is "the incoming order"?** It's taken to be the numbers that the graph came with: 0, 1, 2 and so on.
+- **When is a node "open"?** From the step at which it or its first neighbor is placed, through the step at which it's placed itself. That's the usual wavefront, so a lone node counts as 1. Some tools leave out the node that's being placed.
+- **Does "backward reach" count the node itself?** Not here, so a graph with no links has a profile of 0. Some tools add 1 for each node.
+- **Is the best ordering chosen for each piece, or for the whole graph?** For the whole graph, so one method numbers all of the pieces.
+
+## Rules that must always hold
+1. No node is lost or repeated: an ordering has each node exactly once.
+2. I can always get back: the inverse restores the original order, and the data that I rearranged.
+3. I never get a worse order than I gave, and no candidate is better than the one I get, on the measure that I chose.
+4. If nothing beats my order, I get it back unchanged, even on a tie.
+5. Each measure that's reported is what I'd get by counting it myself from my links.
+6. A link to a node that doesn't exist is refused, and never dropped silently.
