@@ -2,7 +2,11 @@
 
 pub module
 
+import ./src/graph
 import ./src/ordering
 
+pub type Graph = graph.Graph
+pub type Link = graph.Link
+pub type NoSuchNode = graph.NoSuchNode
 pub type Ordering = ordering.Ordering
 pub type OrderingError = ordering.OrderingError

@@ -1,6 +1,6 @@
 // Laws that take more than one call to state. This file is only here for its proofs, and the
 // package's users can't import it.
-import ./neighbors { Ordering }
+import ./neighbors { Graph, Ordering }
 
 pub proof fn has_each_node_exactly_once(ordering: Ordering, node: Int) {
   claim ordering.nodes.count_of(node) == if 0 <= node < ordering.size() { 1 } else { 0 }
@@ -12,4 +12,10 @@ pub proof fn inverse_restores_the_original(ordering: Ordering, items: [Int]) {
   claim ordering.restore(ordering.arrange(items)) == items
   claim ordering.arrange(ordering.restore(items)) == items
   claim ordering.inverse().arrange(ordering.arrange(items)) == items
+}
+
+pub proof fn inverse_restores_the_graph(graph: Graph, ordering: Ordering) {
+  require ordering.size() == graph.node_count
+
+  claim graph.renumbered(ordering).renumbered(ordering.inverse()) == graph
 }
