@@ -3,10 +3,22 @@
 pub module
 
 import ./src/graph
+import ./src/measures
 import ./src/ordering
+import ./src/recount { is_recount }
 
 pub type Graph = graph.Graph
 pub type Link = graph.Link
 pub type NoSuchNode = graph.NoSuchNode
 pub type Ordering = ordering.Ordering
 pub type OrderingError = ordering.OrderingError
+pub type Measure = measures.Measure
+pub type Measures = measures.Measures
+
+// Measures any ordering of the graph's nodes, in time proportional to the nodes and links.
+pub fn measure(graph: Graph, ordering: Ordering) -> Measures {
+  require ordering.size() == graph.node_count
+  claim is_recount(result, graph.links, ordering.positions)
+
+  measures.measure(graph, ordering)
+}

@@ -1,0 +1,126 @@
+// Measures how close together an ordering keeps linked nodes. Smaller is better for each measure.
+import ./graph { Graph, Link, stay_inside }
+import ./ordering { Ordering }
+import ./recount { at, is_open, is_recount, open_count, reach }
+
+pub type Measure = bandwidth | profile | wavefront
+
+pub data Measures {
+  // The longest link span: the largest gap between the positions of two linked nodes.
+  bandwidth: Int,
+  // The total backward reach: the sum of how far back each node's earliest neighbor is.
+  profile: Int,
+  // The most nodes that are open at once, as they're placed one by one. A node opens when it or
+  // one of its neighbors is placed, and closes after it has been placed itself.
+  wavefront: Int,
+}
+
+pub table Measures.get(self, measure: Measure) -> Int {
+  _ | :bandwidth => @bandwidth
+  _ | :profile   => @profile
+  _ | :wavefront => @wavefront
+}
+
+pub fn measure(graph: Graph, ordering: Ordering) -> Measures {
+  require ordering.size() == graph.node_count
+  claim is_recount(result, graph.links, ordering.positions)
+
+  positions = ordering.positions
+  reaches = backward_reaches(graph.links, positions)
+  prove every step in 0..positions.size {
+    open_count(graph.links, positions, step) == runs_at(positions, reaches, positions.size, step)
+  } by {
+    runs_are_open_nodes(graph.links, positions, reaches, step)
+  }
+
+  Measures {
+    bandwidth: reaches.max() else 0,
+    profile: reaches.sum(),
+    wavefront: most_open(positions, reaches),
+  }
+}
+
+// Returns how far back each node's earliest neighbor is, or 0 if no neighbor comes before it.
+fn backward_reaches(links: [Link], positions: [Int]) -> List<Int> {
+  proved require stay_inside(links, positions.size)
+  claim result.size == positions.size
+  claim every node, found in result { found == reach(links, positions, node) }
+
+  var reaches = List.filled(positions.size, 0)
+  for done, (a, b) in links {
+    invariant reaches.size == positions.size
+    invariant every node, found in reaches { found == reach(links[..done], positions, node) }
+
+    gap = positions[a] - positions[b]
+    reaches[a] = max(reaches[a], gap)
+    reaches[b] = max(reaches[b], -gap)
+  }
+
+  reaches
+}
+
+// Each node is open for one run of steps, which ends at its position. So it's enough to mark where
+// the runs begin and end, and keep a running total.
+fn most_open(positions: [Int], reaches: [Int]) -> Int {
+  proved require reaches.size == positions.size
+  proved require every node, position in positions {
+    0 <= reaches[node] <= position < positions.size
+  }
+
+  claim every step in 0..positions.size {
+    runs_at(positions, reaches, positions.size, step) <= result
+  }
+
+  claim if positions.size == 0 {
+    result == 0
+  } else {
+    any step in 0..positions.size { runs_at(positions, reaches, positions.size, step) == result }
+  }
+
+  var changes = List.filled(positions.size + 1, 0)
+  for node, position in positions {
+    invariant changes.size == positions.size + 1
+    invariant every step in 0..positions.size {
+      changes[..step + 1].sum() == runs_at(positions, reaches, node, step)
+    }
+
+    changes[position - reaches[node]] += 1
+    changes[position + 1] -= 1
+  }
+
+  var open = 0, most = 0
+  for step in 0..positions.size {
+    invariant open == changes[..step].sum()
+    invariant every earlier in 0..step {
+      runs_at(positions, reaches, positions.size, earlier) <= most
+    }
+
+    invariant if step == 0 {
+      most == 0
+    } else {
+      any earlier in 0..step { runs_at(positions, reaches, positions.size, earlier) == most }
+    }
+
+    open += changes[step]
+    most = max(most, open)
+  }
+
+  most
+}
+
+// How many of the first `count` nodes have a run that includes this step.
+spec fn runs_at(positions: [Int], reaches: [Int], count: Int, step: Int) -> Int {
+  range_list(0, count)
+    .count(node => at(positions, node) - at(reaches, node) <= step <= at(positions, node))
+}
+
+proof fn runs_are_open_nodes(links: [Link], positions: [Int], reaches: [Int], step: Int) {
+  require reaches.size == positions.size
+  require every node, found in reaches { found == reach(links, positions, node) }
+  claim open_count(links, positions, step) == runs_at(positions, reaches, positions.size, step)
+
+  prove every node in 0..positions.size {
+    is_open(links, positions, node, step)
+      == (positions[node] - reaches[node] <= step <= positions[node])
+  }
+}

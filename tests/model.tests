@@ -1,0 +1,22 @@
+// Slow, plain versions, written from the definitions. They call none of the package's functions.
+import ../neighbors { Graph, Measures }
+
+pub fn are_linked(graph: Graph, a: Int, b: Int) -> Bool {
+  a != b and (graph.links.has((a, b)) or graph.links.has((b, a)))
+}
+
+// Counts the measures on the adjacency chart, with the nodes listed first to last.
+pub fn recount(graph: Graph, nodes: [Int]) -> Measures {
+  chart = nodes.map(a => nodes.map(b => a == b or are_linked(graph, a, b)))
+  var bandwidth = 0, profile = 0, wavefront = 0
+  for i, row in chart {
+    for j, is_marked in row {
+      if is_marked { bandwidth = max(bandwidth, (i - j).abs()) }
+      if j < i and row[..j + 1].has(true) { profile += 1 }
+    }
+
+    wavefront = max(wavefront, chart[i..].count(later => later[..i + 1].has(true)))
+  }
+
+  Measures { bandwidth, profile, wavefront }
+}
