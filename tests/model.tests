@@ -20,3 +20,16 @@ pub fn recount(graph: Graph, nodes: [Int]) -> Measures {
 
   Measures { bandwidth, profile, wavefront }
 }
+
+pub fn all_nodes(graph: Graph) -> List<Int> { List.filled_by(graph.node_count, node => node) }
+
+pub fn degree(graph: Graph, node: Int) -> Int {
+  all_nodes(graph).count(other => are_linked(graph, node, other))
+}
+
+// Those with the fewest neighbors of their own come first.
+pub fn neighbors(graph: Graph, node: Int) -> List<Int> {
+  all_nodes(graph)
+    .filter(other => are_linked(graph, node, other))
+    .sorted_by(other => degree(graph, other))
+}
