@@ -2,9 +2,11 @@
 
 pub module
 
+import ./src/adjacency { Adjacency }
 import ./src/graph
 import ./src/measures
 import ./src/ordering
+import ./src/pieces { find_pieces }
 import ./src/recount { is_recount }
 
 pub type Graph = graph.Graph
@@ -21,4 +23,11 @@ pub fn measure(graph: Graph, ordering: Ordering) -> Measures {
   claim is_recount(result, graph.links, ordering.positions)
 
   measures.measure(graph, ordering)
+}
+
+// Returns the start and the end of the sweeps in each connected piece, in the order of the pieces'
+// lowest nodes. Each of the two is as far from the other as any node is, though another pair may be
+// farther apart.
+pub fn distant_pairs(graph: Graph) -> List<(Int, Int)> {
+  find_pieces(Adjacency(graph)).map(piece => (piece.start, piece.end()))
 }

@@ -33,3 +33,16 @@ pub fn neighbors(graph: Graph, node: Int) -> List<Int> {
     .filter(other => are_linked(graph, node, other))
     .sorted_by(other => degree(graph, other))
 }
+
+// The fewest links from the root to each node that it can reach.
+pub fn distances(graph: Graph, root: Int) -> Map<Int, Int> {
+  var found = Map.of_pairs([(root, 0)])
+  for distance in 0..graph.node_count {
+    for (a, b) in graph.links {
+      if found.get(a) == distance and not found.has(b) { found[b] = distance + 1 }
+      if found.get(b) == distance and not found.has(a) { found[a] = distance + 1 }
+    }
+  }
+
+  found
+}
