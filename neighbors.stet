@@ -3,6 +3,7 @@
 pub module
 
 import ./src/adjacency { Adjacency }
+import ./src/cuthill_mckee
 import ./src/graph
 import ./src/measures
 import ./src/ordering
@@ -30,4 +31,20 @@ pub fn measure(graph: Graph, ordering: Ordering) -> Measures {
 // farther apart.
 pub fn distant_pairs(graph: Graph) -> List<(Int, Int)> {
   find_pieces(Adjacency(graph)).map(piece => (piece.start, piece.end()))
+}
+
+// The reverse Cuthill-McKee ordering, which tends to have the smaller bandwidth. It may be worse
+// than the graph's own order.
+pub fn reverse_cuthill_mckee(graph: Graph) -> Ordering {
+  claim result.size() == graph.node_count
+
+  checked_ordering(graph, cuthill_mckee.sweep(find_pieces(Adjacency(graph))))
+}
+
+// The sweeps aren't proved, so this is what keeps a bug in one from reaching a caller's data.
+fn checked_ordering(graph: Graph, take nodes: List<Int>) -> Ordering {
+  claim result.size() == graph.node_count
+
+  if nodes.size != graph.node_count { panic("a sweep placed the wrong number of nodes") }
+  Ordering(nodes) catch e { panic("a sweep went wrong: {e}") }
 }

@@ -46,3 +46,14 @@ pub fn distances(graph: Graph, root: Int) -> Map<Int, Int> {
 
   found
 }
+
+// Numbers the piece that the end is in.
+pub fn reverse_cuthill_mckee(graph: Graph, end: Int) -> List<Int> {
+  var queue: List<Int> = [end], next = 0
+  while next < queue.size {
+    for neighbor in neighbors(graph, queue[next]) { queue.push_unique(neighbor) }
+    next += 1
+  }
+
+  queue.reversed()
+}

@@ -34,3 +34,7 @@ pub fn grid(width: Size, height: Size) -> Graph {
 pub fn star(leaves: Size) -> Graph {
   Graph(leaves + 1, List.filled_by(leaves, leaf => (0, leaf + 1)))
 }
+
+pub fn scrambled(graph: Graph, seed: u64) -> Graph {
+  graph.renumbered(shuffled(graph.node_count, seed))
+}
