@@ -9,6 +9,7 @@ import ./src/measures
 import ./src/ordering
 import ./src/pieces { find_pieces }
 import ./src/recount { is_recount }
+import ./src/sloan as sloan_sweep
 
 pub type Graph = graph.Graph
 pub type Link = graph.Link
@@ -39,6 +40,15 @@ pub fn reverse_cuthill_mckee(graph: Graph) -> Ordering {
   claim result.size() == graph.node_count
 
   checked_ordering(graph, cuthill_mckee.sweep(find_pieces(Adjacency(graph))))
+}
+
+// Sloan's ordering, which tends to have the smaller profile and wavefront. It may be worse than the
+// graph's own order.
+pub fn sloan(graph: Graph) -> Ordering {
+  claim result.size() == graph.node_count
+
+  adjacency = Adjacency(graph)
+  checked_ordering(graph, sloan_sweep.sweep(adjacency, find_pieces(adjacency)))
 }
 
 // The sweeps aren't proved, so this is what keeps a bug in one from reaching a caller's data.

@@ -57,3 +57,21 @@ pub fn reverse_cuthill_mckee(graph: Graph, end: Int) -> List<Int> {
 
   queue.reversed()
 }
+
+// Numbers the piece that the two nodes are in, working each priority out afresh at every step.
+pub fn sloan(graph: Graph, start: Int, end: Int) -> List<Int> {
+  to_end = distances(graph, end)
+  around = all_nodes(graph).map(node => neighbors(graph, node) + [node])
+  var order: List<Int> = [start]
+  loop {
+    opened = Set.of(order.flat_map(node => around[node]))
+    eligible = all_nodes(graph)
+      .filter(node => not order.has(node) and around[node].any(near => opened.has(near)))
+    next = eligible.min_by(node => {
+      distance = to_end.get(node) else panic("it's in another piece")
+      (2 * around[node].count(near => not opened.has(near)) - distance, node)
+    })
+
+    order.push(next else return order)
+  }
+}
