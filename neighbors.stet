@@ -3,6 +3,7 @@
 pub module
 
 import ./src/adjacency { Adjacency }
+import ./src/comparison
 import ./src/cuthill_mckee
 import ./src/graph
 import ./src/measures
@@ -18,6 +19,57 @@ pub type Ordering = ordering.Ordering
 pub type OrderingError = ordering.OrderingError
 pub type Measure = measures.Measure
 pub type Measures = measures.Measures
+pub type Method = comparison.Method
+pub type Comparison = comparison.Comparison
+
+// The best ordering, where it came from and what it achieves, beside what the others do.
+pub data Best { ordering: Ordering, method: Method, measures: Measures, comparison: Comparison }
+
+// Tries both sweeps, and returns the ordering that does best on the goal. If neither beats the
+// numbering that the graph came with, the ordering leaves each node where it is.
+pub fn reorder(graph: Graph, goal: Measure) -> Best {
+  spec unchanged = Ordering.identity(graph.node_count)
+  spec achieved = result.measures.get(goal)
+
+  // The ordering is one of the three candidates, and all that's reported is a true count.
+  claim result.ordering.size() == graph.node_count
+  claim result.ordering == match result.method {
+    :incoming => unchanged
+    :reverse_cuthill_mckee => reverse_cuthill_mckee(graph)
+    :sloan => sloan(graph)
+  }
+
+  claim is_recount(result.measures, graph.links, result.ordering.positions)
+  claim result.comparison.incoming == measure(graph, unchanged)
+  claim result.comparison.reverse_cuthill_mckee == measure(graph, reverse_cuthill_mckee(graph))
+  claim result.comparison.sloan == measure(graph, sloan(graph))
+
+  // No candidate does better, and nothing moves unless that helps.
+  claim achieved <= result.comparison.incoming.get(goal)
+  claim achieved <= result.comparison.reverse_cuthill_mckee.get(goal)
+  claim achieved <= result.comparison.sloan.get(goal)
+  claim achieved < result.comparison.incoming.get(goal) or result.ordering.is_identity()
+
+  adjacency = Adjacency(graph)
+  pieces = find_pieces(adjacency)
+  incoming = Ordering.identity(graph.node_count)
+  by_cuthill_mckee = checked_ordering(graph, cuthill_mckee.sweep(pieces))
+  by_sloan = checked_ordering(graph, sloan_sweep.sweep(adjacency, pieces))
+  compared = Comparison {
+    incoming: measure(graph, incoming),
+    reverse_cuthill_mckee: measure(graph, by_cuthill_mckee),
+    sloan: measure(graph, by_sloan),
+  }
+
+  method = compared.winner(goal)
+  best = match method {
+    :incoming => incoming
+    :reverse_cuthill_mckee => by_cuthill_mckee
+    :sloan => by_sloan
+  }
+
+  Best { ordering: best, method, measures: compared.get(method), comparison: compared }
+}
 
 // Measures any ordering of the graph's nodes, in time proportional to the nodes and links.
 pub fn measure(graph: Graph, ordering: Ordering) -> Measures {

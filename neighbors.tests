@@ -1,0 +1,57 @@
+import ./tests/model
+import ./tests/samples { Sketch }
+
+test "a graph with nothing to improve comes back unchanged" {
+  graph = each(Graph(0, []), Graph(1, [(0, 0)]), Graph(4, []), samples.path(6))
+  best = reorder(graph, each(Measure.all))
+  expect best.method == :incoming
+  expect best.ordering == Ordering.identity(graph.node_count)
+}
+
+test "a tie leaves the order alone, though a sweep would change it" {
+  triangle = Graph(3, [(0, 1), (1, 2), (2, 0)])
+  expect reverse_cuthill_mckee(triangle).nodes != [0, 1, 2]
+  expect reorder(triangle, each(Measure.all)).ordering.nodes == [0, 1, 2]
+}
+
+test "an order that's better than both sweeps is kept" {
+  hub_in_middle = Graph(7, [(3, 0), (3, 1), (3, 2), (3, 4), (3, 5), (3, 6)])
+  best = reorder(hub_in_middle, :bandwidth)
+  expect best.comparison.reverse_cuthill_mckee.bandwidth == 5
+    and best.comparison.sloan.bandwidth == 5
+  expect best.method == :incoming and best.measures.bandwidth == 3
+  expect reorder(hub_in_middle, :profile).measures.profile == 6
+}
+
+test "the goal decides which sweep wins" {
+  var links = List<Link>()
+  for node in 1..31 { links.push((node, (node - 1) / 2)) }
+  tree = samples.scrambled(Graph(31, links), 1)
+  expect reorder(tree, :bandwidth).method == :reverse_cuthill_mckee
+  expect reorder(tree, :profile).method == :sloan
+  expect reorder(tree, :wavefront).method == :sloan
+}
+
+test "the best ordering keeps the rules, by a recount" (sketch: Sketch, goal: Measure) {
+  graph = sketch.graph()
+  best = reorder(graph, goal)
+  unchanged = model.all_nodes(graph)
+  expect best.ordering.nodes.sorted() == unchanged
+  expect best.ordering.inverse().arrange(best.ordering.nodes) == unchanged
+  expect best.measures == model.recount(graph, best.ordering.nodes)
+
+  counts = [unchanged, reverse_cuthill_mckee(graph).nodes, sloan(graph).nodes].map(
+    nodes => model.recount(graph, nodes)
+  )
+  expect Method.all.map(method => best.comparison.get(method)) == counts
+  expect counts.map(count => count.get(goal)).min() == best.measures.get(goal)
+  expect (best.ordering.nodes == unchanged) == (best.measures.get(goal) == counts[0].get(goal))
+}
+
+test "it doesn't matter how the links are listed" (sketch: Sketch, goal: Measure, seed: u64) {
+  graph = sketch.graph()
+  loops = model.all_nodes(graph).filter(node => node % 2 == 0).map(node => (node, node))
+  links = graph.links.map(((a, b)) => (b, a)) + loops + graph.links.first_items(3)
+  relisted = Graph(graph.node_count, samples.shuffled(links.size, seed).arrange(links))
+  expect reorder(relisted, goal) == reorder(graph, goal)
+}

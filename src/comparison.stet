@@ -1,0 +1,30 @@
+// Decides which candidate is best.
+import ./measures { Measure, Measures }
+
+// Where an ordering came from. `incoming` is the numbering that the graph already had.
+pub type Method = incoming | reverse_cuthill_mckee | sloan
+
+// What each method achieves on one graph.
+pub data Comparison { incoming: Measures, reverse_cuthill_mckee: Measures, sloan: Measures }
+
+pub fn Comparison.get(self, method: Method) -> Measures {
+  match method {
+    :incoming => @incoming
+    :reverse_cuthill_mckee => @reverse_cuthill_mckee
+    :sloan => @sloan
+  }
+}
+
+// The method that does best on a measure. A tie goes to the incoming order, and after that to
+// reverse Cuthill-McKee.
+pub fn Comparison.winner(self, goal: Measure) -> Method {
+  claim every method: Method { @get(result).get(goal) <= @get(method).get(goal) }
+  claim result is :incoming or @get(result).get(goal) < @incoming.get(goal)
+
+  var best = Method.incoming
+  for method in Method.all {
+    if @get(method).get(goal) < @get(best).get(goal) { best = method }
+  }
+
+  best
+}
