@@ -13,3 +13,10 @@
 4. If nothing beats my order, I get it back unchanged, even on a tie.
 5. Each measure that's reported is what I'd get by counting it myself from my links.
 6. A link to a node that doesn't exist is refused, and never dropped silently.
+
+## Other rules
+- If the two sweeps tie, and both beat the incoming order, reverse Cuthill-McKee wins. The other measures never break a tie.
+- A sweep keeps each piece together, and puts the pieces in the order of their lowest nodes. A node with no links is a piece of its own.
+- Sloan's sweep begins exactly at a pair's first node, and reverse Cuthill-McKee finishes exactly at its second. Each sweep's other end may be some other node.
+- Sloan's weights are fixed at the ones that he recommends: 1 for distance, and 2 for the nodes that a step would open.
+- Where a sweep ranks two nodes the same, it takes the lower number first (before reversing, for Cuthill-McKee). So the same graph always gets the same ordering.

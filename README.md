@@ -1,2 +1,63 @@
 # neighbors
-A package that numbers a graph's nodes so that linked ones sit near each other.
+A Stet package that numbers a graph's nodes so that linked ones sit near each other, as sparse solvers and adjacency charts like them to. It finds two distant nodes in each piece of the graph, and sweeps from one to the other by reverse Cuthill-McKee and by Sloan's method. You pick a measure, and get the best of those two orderings and the one that you came with.
+
+Add it with `stet add PATH_TO_THIS_FOLDER local/neighbors`, and then:
+
+```stet
+import local/neighbors { Graph }
+
+fn main() {
+  // The nodes are 0 to 4, and they form the path 0 - 3 - 1 - 4 - 2.
+  graph = Graph(5, [(0, 3), (3, 1), (1, 4), (4, 2)])
+  best = neighbors.reorder(graph, :bandwidth)
+  Console.print("{best.comparison.incoming.bandwidth} to {best.measures.bandwidth}")  // 3 to 1
+
+  labels = best.ordering.arrange(["a", "b", "c", "d", "e"])
+  Console.print(labels.join(" "))  // a d b e c
+  Console.print(best.ordering.restore(labels).join(" "))  // a b c d e
+}
+```
+
+demo/main.stet is a longer program, which draws an adjacency chart before and after.
+
+## The measures
+Smaller is better for each.
+
+| Measure | What it counts | What it suits |
+|-|-|-|
+| `:bandwidth` | The longest link span: the largest gap between two linked nodes' positions. | Banded solvers |
+| `:profile` | The total backward reach: how far back each node's earliest neighbor is, added up. | Skyline solvers, charts |
+| `:wavefront` | The most nodes open at once, as they're placed one by one. A node opens when it or a neighbor is placed, and closes after it has been placed itself. | Frontal solvers |
+
+## The calls
+| Call | What it does |
+|-|-|
+| `Graph(node_count, links)` | Makes a graph with the nodes `0..node_count`. It fails with `NoSuchNode` if a link names any other. Direction, repeats and loops make no difference, so a sparse matrix's `(row, column)` pairs will do as they are. |
+| `reorder(graph, goal)` | Returns the best `ordering`, the `method` that made it, its `measures`, and a `comparison` of all three candidates. |
+| `reverse_cuthill_mckee(graph)`, `sloan(graph)` | Return one sweep's ordering, even if it's worse than the graph's own. |
+| `measure(graph, ordering)` | Returns the three measures of any ordering. |
+| `distant_pairs(graph)` | Returns the two nodes that each piece is swept between. |
+| `ordering.nodes[position]`, `ordering.positions[node]` | Give the old number for a new one, and the new number for an old one. |
+| `ordering.arrange(items)`, `ordering.restore(items)` | Put a list with an item for each node into the new order, and back into the old one. |
+| `ordering.arrange_matrix(rows)` | Rearranges both the rows and the columns of a square table. |
+| `graph.renumbered(ordering)` | Returns the graph with the new numbers. Its links stay in the same order, so a matrix's values still line up with them. |
+| `ordering.inverse()` | Returns the ordering that undoes this one. |
+| `Ordering(nodes)`, `Ordering.identity(size)` | Make an ordering of your own. The first fails with `OrderingError` if a node is repeated or out of range. |
+
+A call panics if it's given an ordering whose size isn't that of the list or the graph.
+
+Both sweeps are heuristics, so an even better ordering may exist. On one core, `reorder` took about 1.5 seconds for a scrambled square mesh of a million nodes, and 7 seconds for a million nodes with three million random links.
+
+## What's proved
+These hold for every call that returns.
+- An ordering has each node exactly once, and the one from `reorder` has as many nodes as the graph. For the two sweeps, that's because it's checked on every call: a bad sweep would panic.
+- `arrange`, `arrange_matrix` and `renumbered` move each item to its node's position. `restore` and the inverse bring back the original list, and the inverse brings back the original graph. The helpers for lists are proved for lists of Int.
+- Every measure that's reported equals a direct recount from the links that you gave (src/recount.stet).
+- `reorder` returns one of its three candidates, and none of them is better on your measure. Unless it's strictly better than the incoming order, it leaves every node where it was.
+- `Graph` and `Ordering` refuse exactly the input that the table says they do.
+
+## What's only tested
+- The sweeps are really reverse Cuthill-McKee and Sloan's. They're compared with slow, plain versions on generated graphs.
+- Each piece gets one pair, and each of the two is as far from the other as any node is.
+- The way that the links are listed makes no difference.
+- The calls finish and don't panic, on generated graphs and on eight shapes of a million nodes (test/large.stet).
