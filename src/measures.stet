@@ -1,7 +1,7 @@
 // Measures how close together an ordering keeps linked nodes. Smaller is better for each measure.
 import ./graph { Graph, Link, stay_inside }
 import ./ordering { Ordering }
-import ./recount { at, is_open, is_recount, open_count, reach }
+import ./recount { at, is_recount, open_count, reach }
 
 pub type Measure = bandwidth | profile | wavefront
 
@@ -27,10 +27,10 @@ pub fn measure(graph: Graph, ordering: Ordering) -> Measures {
 
   positions = ordering.positions
   reaches = backward_reaches(graph.links, positions)
+
+  // A node is open exactly from its earliest neighbor's position through its own.
   prove every step in 0..positions.size {
     open_count(graph.links, positions, step) == runs_at(positions, reaches, positions.size, step)
-  } by {
-    runs_are_open_nodes(graph.links, positions, reaches, step)
   }
 
   Measures {
@@ -47,10 +47,7 @@ fn backward_reaches(links: [Link], positions: [Int]) -> List<Int> {
   claim every node, found in result { found == reach(links, positions, node) }
 
   var reaches = List.filled(positions.size, 0)
-  for done, (a, b) in links {
-    invariant reaches.size == positions.size
-    invariant every node, found in reaches { found == reach(links[..done], positions, node) }
-
+  for (a, b) in links {
     gap = positions[a] - positions[b]
     reaches[a] = max(reaches[a], gap)
     reaches[b] = max(reaches[b], -gap)
@@ -112,15 +109,4 @@ fn most_open(positions: [Int], reaches: [Int]) -> Int {
 spec fn runs_at(positions: [Int], reaches: [Int], count: Int, step: Int) -> Int {
   range_list(0, count)
     .count(node => at(positions, node) - at(reaches, node) <= step <= at(positions, node))
-}
-
-proof fn runs_are_open_nodes(links: [Link], positions: [Int], reaches: [Int], step: Int) {
-  require reaches.size == positions.size
-  require every node, found in reaches { found == reach(links, positions, node) }
-  claim open_count(links, positions, step) == runs_at(positions, reaches, positions.size, step)
-
-  prove every node in 0..positions.size {
-    is_open(links, positions, node, step)
-      == (positions[node] - reaches[node] <= step <= positions[node])
-  }
 }

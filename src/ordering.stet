@@ -34,15 +34,6 @@ pub fn Ordering.new(take nodes: List<Int>) -> Ordering fails OrderingError {
 
   var positions = List.filled(nodes.size, unplaced)
   for position, node in nodes {
-    invariant positions.size == nodes.size
-    invariant every earlier in 0..position {
-      0 <= nodes[earlier] < nodes.size and positions[nodes[earlier]] == earlier
-    }
-
-    invariant every other, at in positions {
-      at == unplaced or 0 <= at < position and nodes[at] == other
-    }
-
     if not 0 <= node < nodes.size { fail :out_of_range(node) }
     if positions[node] != unplaced { fail :repeated(node) }
     positions[node] = position

@@ -51,7 +51,7 @@ pub spec fn open_count(links: [Link], positions: [Int], step: Int) -> Int {
 }
 
 // A node is open if it's being placed now, or is still to come and has a neighbor that's placed.
-pub spec fn is_open(links: [Link], positions: [Int], node: Int, step: Int) -> Bool {
+spec fn is_open(links: [Link], positions: [Int], node: Int, step: Int) -> Bool {
   at(positions, node) == step
     or at(positions, node) > step and any link in links {
       link.0 == node and at(positions, link.1) <= step
