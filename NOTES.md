@@ -17,6 +17,7 @@
 ## Other rules
 - If the two sweeps tie, and both beat the incoming order, reverse Cuthill-McKee wins. The other measures never break a tie.
 - A sweep keeps each piece together, and puts the pieces in the order of their lowest nodes. A node with no links is a piece of its own.
+- The search for a piece's pair begins at its node with the fewest neighbors. Of the nodes that are farthest from there, it tries the lowest of each degree, for the five lowest degrees. It keeps the one with the deepest levels, then the narrowest, then the first, and moves there if that's deeper than where it was. Of the last two nodes, the one with the narrower levels is the end, and on a tie the far one is.
 - Sloan's sweep begins exactly at a pair's first node, and reverse Cuthill-McKee finishes exactly at its second. Each sweep's other end may be some other node.
 - Sloan's weights are fixed at the ones that he recommends: 1 for distance, and 2 for the nodes that a step would open.
 - Where a sweep ranks two nodes the same, it takes the lower number first (before reversing, for Cuthill-McKee). So the same graph always gets the same ordering.

@@ -1,6 +1,27 @@
-import ../neighbors { Graph, distant_pairs }
+import ../neighbors { Graph, Link, distant_pairs }
 import ./model
 import ./samples { Sketch }
+
+fn ring(nodes: [Int]) -> List<Link> {
+  List.filled_by(nodes.size, index => (nodes[index], nodes[(index + 1) % nodes.size]))
+}
+
+// Node 1 is linked to all of the others, and those from 2 on form cliques of these sizes. The
+// search begins at node 0, and every clique is on its far side. A member's degree is its clique's
+// size, and the larger that is, the narrower its levels are.
+fn hub_of_cliques(sizes: [Int]) -> Graph {
+  var links: List<Link> = [(0, 1)], first = 2
+  for size in sizes {
+    for member in first..first + size {
+      links.push((1, member))
+      for other in first..member { links.push((other, member)) }
+    }
+
+    first += size
+  }
+
+  Graph(first, links)
+}
 
 expect distant_pairs(Graph(0, [])).is_empty()
 expect distant_pairs(samples.path(5)) == [(0, 4)]
@@ -16,6 +37,42 @@ test "the end is the node whose levels are narrower" {
   // Seen from node 5, nodes 0, 7 and 8 share a level. Seen from node 0, no level has more than two.
   tree = Graph(9, samples.path(6).links + [(2, 6), (6, 7), (1, 8)])
   expect distant_pairs(tree) == [(5, 0)]
+}
+
+test "the search moves on for as long as the distance grows" {
+  // Two rings of four and six nodes share node 0. The search goes from 1 to 4, 7 and 6.
+  rings = Graph(9, ring([0, 2, 7, 8]) + ring([0, 1, 5, 6, 4, 3]))
+  expect distant_pairs(rings) == [(7, 6)]
+}
+
+test "a far node with deeper levels beats one with narrower levels" {
+  // Nodes 3 and 8 are the farthest from node 5, which is tried first. Node 8's levels are 5 deep
+  // and 3 wide, and node 3's are 4 deep and 2 wide.
+  ring_with_tails = Graph(9, ring([0, 1, 2, 3, 7, 4]) + [(0, 5), (1, 6), (6, 8)])
+  expect distant_pairs(ring_with_tails) == [(8, 7)]
+}
+
+test "of the far nodes with equally deep levels, the narrowest wins" {
+  expect distant_pairs(hub_of_cliques([1, 2, 3])) == [(0, 5)]
+}
+
+test "exactly five far nodes are tried, from the lowest degree up" {
+  // The clique of six would be narrower still. Node 18 is the first in the clique of five.
+  expect distant_pairs(hub_of_cliques([6, 4, 3, 2, 1, 5])) == [(0, 18)]
+}
+
+test "only one far node of each degree is tried" {
+  expect distant_pairs(hub_of_cliques([1, 1, 1, 1, 1, 1, 2])) == [(0, 8)]
+}
+
+test "of the far nodes with one degree, the lowest is tried, though it's reached last" {
+  fork = Graph(6, [(0, 1), (1, 2), (1, 3), (2, 5), (3, 4)])
+  expect distant_pairs(fork) == [(4, 5)]
+}
+
+test "the pairs are those that a plain search chooses" (sketch: Sketch) {
+  graph = sketch.graph()
+  expect distant_pairs(graph) == model.distant_pairs(graph)
 }
 
 test "each piece has one pair, and each of the two is as far as can be from the other" (

@@ -47,6 +47,49 @@ pub fn distances(graph: Graph, root: Int) -> Map<Int, Int> {
   found
 }
 
+// What a search from one node finds: how far away the farthest nodes are, which they are, and the
+// most nodes that are at any one distance.
+data View { root: Int, depth: Int, farthest: List<Int>, width: Int }
+
+fn view_from(graph: Graph, root: Int) -> View {
+  found = distances(graph, root)
+  steps = found.values()
+  depth = steps.max() else panic("the root is there")
+  width = steps.map(step => steps.count(other => other == step)).max() else panic("so is its level")
+  View { root, depth, farthest: found.keys().filter(node => found.get(node) == depth), width }
+}
+
+// Finds the start and the end for the nodes of one piece, by the rules in NOTES.md.
+fn distant_pair(graph: Graph, piece: [Int]) -> (Int, Int) {
+  var near = view_from(graph, piece.sorted_by(node => (degree(graph, node), node))[0])
+  loop {
+    degrees = Set.of(near.farthest.map(node => degree(graph, node))).keys().sorted()
+    tried = degrees.first_items(5).map(wanted => {
+      view_from(graph, near.farthest.filter(node => degree(graph, node) == wanted).sorted()[0])
+    })
+
+    deepest = tried.filter(view => tried.all(other => other.depth <= view.depth))
+    far = deepest.filter(view => deepest.all(other => other.width >= view.width))[0]
+    if far.depth == near.depth {
+      return if far.width <= near.width { (near.root, far.root) } else { (far.root, near.root) }
+    }
+
+    near = far
+  }
+}
+
+pub fn distant_pairs(graph: Graph) -> List<(Int, Int)> {
+  var pairs = List<(Int, Int)>(), covered = Set<Int>()
+  for node in 0..graph.node_count {
+    if covered.has(node) { continue }
+    piece = distances(graph, node).keys()
+    covered.extend(piece)
+    pairs.push(distant_pair(graph, piece))
+  }
+
+  pairs
+}
+
 // Numbers the piece that the end is in.
 pub fn reverse_cuthill_mckee(graph: Graph, end: Int) -> List<Int> {
   var queue: List<Int> = [end], next = 0
