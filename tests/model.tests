@@ -1,21 +1,33 @@
 // Slow, plain versions, written from the definitions. They call none of the package's functions.
 import ../neighbors { Graph, Measures }
 
-pub fn are_linked(graph: Graph, a: Int, b: Int) -> Bool {
-  a != b and (graph.links.has((a, b)) or graph.links.has((b, a)))
+// The other nodes that a link joins this one to.
+fn linked_to(graph: Graph, node: Int) -> Set<Int> {
+  var others = Set<Int>()
+  for (a, b) in graph.links {
+    if a == node and b != node { others.add(b) }
+    if b == node and a != node { others.add(a) }
+  }
+
+  others
 }
 
 // Counts the measures on the adjacency chart, with the nodes listed first to last.
 pub fn recount(graph: Graph, nodes: [Int]) -> Measures {
-  chart = nodes.map(a => nodes.map(b => a == b or are_linked(graph, a, b)))
+  chart = nodes.map(a => {
+    others = linked_to(graph, a)
+    nodes.map(b => a == b or others.has(b))
+  })
+
+  first_marks = chart.map(row => row.find(true) else panic("the diagonal is marked"))
   var bandwidth = 0, profile = 0, wavefront = 0
   for i, row in chart {
     for j, is_marked in row {
       if is_marked { bandwidth = max(bandwidth, (i - j).abs()) }
-      if j < i and row[..j + 1].has(true) { profile += 1 }
+      if first_marks[i] <= j < i { profile += 1 }
     }
 
-    wavefront = max(wavefront, chart[i..].count(later => later[..i + 1].has(true)))
+    wavefront = max(wavefront, first_marks[i..].count(first => first <= i))
   }
 
   Measures { bandwidth, profile, wavefront }
@@ -23,25 +35,28 @@ pub fn recount(graph: Graph, nodes: [Int]) -> Measures {
 
 pub fn all_nodes(graph: Graph) -> List<Int> { List.filled_by(graph.node_count, node => node) }
 
-pub fn degree(graph: Graph, node: Int) -> Int {
-  all_nodes(graph).count(other => are_linked(graph, node, other))
-}
+pub fn degree(graph: Graph, node: Int) -> Int { linked_to(graph, node).size }
 
 // Those with the fewest neighbors of their own come first.
 pub fn neighbors(graph: Graph, node: Int) -> List<Int> {
-  all_nodes(graph)
-    .filter(other => are_linked(graph, node, other))
-    .sorted_by(other => degree(graph, other))
+  linked_to(graph, node)
+    .keys()
+    .map(other => (degree(graph, other), other))
+    .sorted()
+    .map(rank => rank.1)
 }
 
 // The fewest links from the root to each node that it can reach.
 pub fn distances(graph: Graph, root: Int) -> Map<Int, Int> {
   var found = Map.of_pairs([(root, 0)])
-  for distance in 0..graph.node_count {
+  var distance = 0
+  while found.values().has(distance) {
     for (a, b) in graph.links {
       if found.get(a) == distance and not found.has(b) { found[b] = distance + 1 }
       if found.get(b) == distance and not found.has(a) { found[a] = distance + 1 }
     }
+
+    distance += 1
   }
 
   found
@@ -104,7 +119,7 @@ pub fn reverse_cuthill_mckee(graph: Graph, end: Int) -> List<Int> {
 // Numbers the piece that the two nodes are in, working each priority out afresh at every step.
 pub fn sloan(graph: Graph, start: Int, end: Int) -> List<Int> {
   to_end = distances(graph, end)
-  around = all_nodes(graph).map(node => neighbors(graph, node) + [node])
+  around = all_nodes(graph).map(node => linked_to(graph, node).keys() + [node])
   var order: List<Int> = [start]
   loop {
     opened = Set.of(order.flat_map(node => around[node]))

@@ -11,6 +11,33 @@ pub fn Sketch.graph(self) -> Graph {
   Graph(@node_count, @ends.map(((a, b)) => (Int(a) % @node_count, Int(b) % @node_count)))
 }
 
+// A Sketch is too small to have many levels, a long queue or more than five degrees on its far
+// side. These graphs are built from a seed, since generated lists are short.
+pub type Shape = tree | torn_grid | band | sparse | dense | hubs
+pub type LargerNodeCount = Int where 25 <= it <= 200
+pub data Recipe { shape: Shape, node_count: LargerNodeCount, seed: u64 }
+
+pub fn Recipe.graph(self) -> Graph {
+  var rng = random.new(@seed), links = List<Link>()
+  stride = 2 + rng.below(12)
+  for node in 1..@node_count {
+    earlier: List<Int> = match @shape {
+      :tree => [rng.below(node)]
+      :torn_grid => [node - 1, node - stride].filter(_ => rng.below(4) > 0)
+      :band => List.filled_by(3, _ => node - 1 - rng.below(stride))
+      :sparse => List.filled_by(rng.below(3), _ => rng.below(node))
+      :dense => List.filled_by(rng.below(stride + 4), _ => rng.below(node))
+      :hubs => [rng.below(3)] + List.filled_by(rng.below(3), _ => rng.below(node))
+    }
+
+    for other in earlier {
+      if other >= 0 { links.push((node, other)) }
+    }
+  }
+
+  scrambled(Graph(@node_count, links), @seed)
+}
+
 pub fn shuffled(size: Size, seed: u64) -> Ordering {
   var nodes = List.filled_by(size, node => node), rng = random.new(seed)
   rng.shuffle(edit nodes)
