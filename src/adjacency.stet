@@ -1,12 +1,30 @@
 // Each node's neighbors, laid out for the searches and the sweeps.
-import ./graph { Graph }
+part proofs/adjacency
+
+import ./graph { Graph, Link, are_nodes, has_link, stay_inside }
+import ./runs { cuts_up, has_between, is_in_run, shuffling_keeps_runs, slice_has }
 
 // A node's neighbors are targets[starts[node]..starts[node + 1]]. Loops and repeats are left out,
 // and the rest are sorted by rank, so nothing that's built on this depends on how the links were
 // listed.
 pub type Adjacency { starts: List<Int>, targets: List<Int> }
+  claim cuts_up(@starts, @targets.size) and are_nodes(@targets, @starts.size - 1)
+  // Every link goes both ways.
+  claim every a in 0..@starts.size - 1 {
+    every b in 0..@starts.size - 1 {
+      is_in_run(@starts, @targets, a, b) == is_in_run(@starts, @targets, b, a)
+    }
+  }
 
 pub fn Adjacency.new(graph: Graph) -> Adjacency {
+  // No link is lost or made up.
+  claim result.node_count() == graph.node_count
+  claim every a in 0..graph.node_count {
+    every b in 0..graph.node_count {
+      result.joins(a, b) == (a != b and has_link(graph.links, a, b))
+    }
+  }
+
   var adjacency = both_directions(graph)
   adjacency.drop_loops_and_repeats()
   adjacency.sort_by_rank()
@@ -14,6 +32,8 @@ pub fn Adjacency.new(graph: Graph) -> Adjacency {
 }
 
 pub fn Adjacency.node_count(self) -> Size { @starts.size - 1 }
+
+pub spec fn Adjacency.joins(self, a: Int, b: Int) -> Bool { is_in_run(@starts, @targets, a, b) }
 
 pub fn Adjacency.neighbors(self, node: Int) -> [Int] { @targets[@starts[node]..@starts[node + 1]] }
 
@@ -25,32 +45,102 @@ pub fn Adjacency.rank(self, node: Int) -> (Int, Int) { (@degree(node), node) }
 // A counting sort. Each node's entry in `starts` begins at the end of its row, and moves back as
 // the row is filled.
 fn both_directions(graph: Graph) -> Adjacency {
-  var starts = List.filled(graph.node_count + 1, 0)
-  for (a, b) in graph.links {
-    starts[a] += 1
-    starts[b] += 1
+  claim result.node_count() == graph.node_count
+  claim every a in 0..graph.node_count {
+    every b in 0..graph.node_count { result.joins(a, b) == has_link(graph.links, a, b) }
   }
 
-  for node in 1..starts.size { starts[node] += starts[node - 1] }
+  var starts = row_ends(graph), targets = List.filled(2 * graph.links.size, 0)
+  spec ends = starts
+  for count, (a, b) in graph.links {
+    spec done = graph.links[..count]
 
-  var targets = List.filled(2 * graph.links.size, 0)
-  for (a, b) in graph.links {
+    invariant starts.size == ends.size and targets.size == 2 * graph.links.size
+    invariant every node, start in starts { start == ends[node] - ends_at(done, node) }
+    invariant every node in 0..graph.node_count {
+      every index in starts[node]..ends[node] { has_link(graph.links, node, targets[index]) }
+    }
+
+    invariant every link in done { has_between(targets, starts[link.0], ends[link.0], link.1) }
+    invariant every link in done { has_between(targets, starts[link.1], ends[link.1], link.0) }
+
+    spec (starts_before, targets_before) = (starts, targets)
     starts[a] -= 1
     targets[starts[a]] = b
     starts[b] -= 1
     targets[starts[b]] = a
+
+    prove every node, start in starts {
+      start == ends[node] - ends_at(graph.links[..count + 1], node)
+    }
+
+    prove every node, start in starts { start >= ends[node] - ends_at(graph.links, node) }
+    prove every node, start in starts_before {
+      every index in start..ends[node] { targets[index] == targets_before[index] }
+    }
+
+    prove targets[starts[b]] == a and targets[starts_before[a] - 1] == b
   }
 
   Adjacency { starts, targets }
 }
 
+// Where each node's row ends, with one more entry for the end of them all.
+fn row_ends(graph: Graph) -> List<Int> {
+  claim result.size == graph.node_count + 1 and has_room(result, graph.links)
+
+  var ends = List.filled(graph.node_count + 1, 0)
+  for count, (a, b) in graph.links {
+    invariant ends.size == graph.node_count + 1
+    invariant every node, end in ends { end == ends_at(graph.links[..count], node) }
+
+    ends[a] += 1
+    ends[b] += 1
+  }
+
+  for node in 1..ends.size {
+    invariant ends.size == graph.node_count + 1
+    invariant every earlier in 0..node { ends[earlier] == ends_below(graph.links, earlier + 1) }
+    invariant every later in node..ends.size { ends[later] == ends_at(graph.links, later) }
+
+    proof ends_add_up(graph.links, node)
+    ends[node] += ends[node - 1]
+  }
+
+  proof running_totals_leave_room(ends, graph.links)
+  ends
+}
+
 fn Adjacency.drop_loops_and_repeats(edit self) {
+  claim @starts.size == old @starts.size and has_rows_without_loops(@starts, @targets, old self)
+
   node_count = @node_count()
   var last_seen_from = List.filled(node_count, -1), kept = 0
   for node in 0..node_count {
+    spec new_starts = @starts[..node] + [kept]
+
+    invariant @starts.size == node_count + 1 and @targets.size == old @targets.size
+    invariant last_seen_from.size == node_count and every from in last_seen_from { from < node }
+    invariant 0 <= kept <= @starts[node] and are_nodes(@targets, node_count)
+    invariant cuts_up(new_starts, kept) and has_rows_without_loops(new_starts, @targets, old self)
+
+    // The later rows haven't been touched.
+    invariant every later in node..node_count + 1 { @starts[later] == (old @starts)[later] }
+    invariant every at in @starts[node]..@targets.size { @targets[at] == (old @targets)[at] }
+
+    spec before = @targets
     last_seen_from[node] = node
     row_start = replace(edit @starts[node], kept)
     for index in row_start..@starts[node + 1] {
+      invariant @targets.size == before.size and last_seen_from.size == node_count
+      invariant @starts[node] <= kept <= index and are_nodes(@targets, node_count)
+      invariant every at, was in before { @starts[node] <= at < kept or @targets[at] == was }
+      invariant every other, from in last_seen_from {
+        from <= node
+          and (from == node) == (other == node or has_between(before, row_start, index, other))
+          and (from == node and other != node) == has_between(@targets, @starts[node], kept, other)
+      }
+
       target = @targets[index]
       if last_seen_from[target] == node { continue }
       last_seen_from[target] = node
@@ -64,8 +154,21 @@ fn Adjacency.drop_loops_and_repeats(edit self) {
 }
 
 fn Adjacency.sort_by_rank(edit self) {
+  claim @starts == old @starts
+  claim every a in 0..@node_count() {
+    every b in 0..@node_count() { @joins(a, b) == (old self).joins(a, b) }
+  }
+
   ranks = List.filled_by(@node_count(), node => @rank(node))
   for node in 0..@node_count() {
+    invariant @starts == old @starts and @targets.size == old @targets.size
+    invariant are_nodes(@targets, ranks.size)
+    invariant every a in 0..ranks.size {
+      every b in 0..ranks.size { is_in_run(@starts, @targets, a, b) == (old self).joins(a, b) }
+    }
+
+    spec before = @targets
     @targets[@starts[node]..@starts[node + 1]].sort_by(target => ranks[target])
+    proof shuffling_keeps_runs(@starts, before, @targets, node)
   }
 }

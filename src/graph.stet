@@ -50,3 +50,12 @@ pub fn Graph.renumbered(self, ordering: Ordering) -> Graph {
 pub spec fn stay_inside(links: [Link], node_count: Int) -> Bool {
   every link in links { 0 <= link.0 < node_count and 0 <= link.1 < node_count }
 }
+
+// Whether a link joins the two nodes, in either direction.
+pub spec fn has_link(links: [Link], a: Int, b: Int) -> Bool {
+  any link in links { link.0 == a and link.1 == b or link.0 == b and link.1 == a }
+}
+
+pub spec fn are_nodes(nodes: [Int], node_count: Int) -> Bool {
+  every node in nodes { 0 <= node < node_count }
+}
