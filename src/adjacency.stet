@@ -33,9 +33,23 @@ pub fn Adjacency.new(graph: Graph) -> Adjacency {
 
 pub fn Adjacency.node_count(self) -> Size { @starts.size - 1 }
 
-pub spec fn Adjacency.joins(self, a: Int, b: Int) -> Bool { is_in_run(@starts, @targets, a, b) }
+pub spec fn Adjacency.joins(self, a: Int, b: Int) -> Bool {
+  opaque
 
-pub fn Adjacency.neighbors(self, node: Int) -> [Int] { @targets[@starts[node]..@starts[node + 1]] }
+  claim if result { 0 <= a < @node_count() and 0 <= b < @node_count() }
+  claim result == is_in_run(@starts, @targets, b, a)
+
+  is_in_run(@starts, @targets, a, b)
+}
+
+pub fn Adjacency.neighbors(self, node: Int) -> [Int] {
+  claim every other in result { @joins(node, other) }
+  claim every other in 0..@node_count() {
+    if @joins(node, other) { result.has(other) }
+  }
+
+  @targets[@starts[node]..@starts[node + 1]]
+}
 
 pub fn Adjacency.degree(self, node: Int) -> Int { @starts[node + 1] - @starts[node] }
 

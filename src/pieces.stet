@@ -3,15 +3,37 @@
 // The pair comes from the search of Gibbs, Poole and Stockmeyer, as George and Liu simplified it:
 // go to a node that's as far away as possible, and repeat for as long as the distance grows.
 import ./adjacency { Adjacency }
+import ./connected {
+  are_different_nodes, adding_a_piece, pieces_that_meet_are_the_same, has_neighbors_of, is_closed,
+  is_connected, is_piece, there_are_no_more_than_all,
+}
+import ./runs { cuts_up }
 
 // No node of the piece is farther from `start` than its end is, nor from its end than `start` is.
 pub data Piece { start: Int, from_end: Levels }
 
 pub fn Piece.end(self) -> Int { @from_end.root() }
 
+pub spec fn Piece.is_in(self, adjacency: Adjacency) -> Bool {
+  is_piece(adjacency, @from_end.nodes) and @from_end.nodes.has(@start)
+}
+
+// Each node of the graph is in exactly one of the pieces.
+pub spec fn are_all_pieces(adjacency: Adjacency, pieces: [Piece]) -> Bool {
+  (every piece in pieces { piece.is_in(adjacency) })
+    and are_different_nodes(nodes_of(pieces), adjacency.node_count())
+    and nodes_of(pieces).size == adjacency.node_count()
+}
+
+pub spec fn nodes_of(pieces: [Piece]) -> [Int] { pieces.flat_map(piece => piece.from_end.nodes) }
+
 // A piece's nodes in breadth-first order. Level d, which has the nodes that are d links from the
 // root, is nodes[starts[d]..starts[d + 1]].
 pub type Levels { pub readonly nodes: List<Int>, starts: List<Int> }
+  claim cuts_up(@starts, @nodes.size)
+  // There's a level for the root, and no level is empty.
+  claim 2 <= @starts.size <= @nodes.size + 1
+  claim every level in 1..@starts.size { @starts[level - 1] < @starts[level] }
 
 fn Levels.root(self) -> Int { @nodes[0] }
 
@@ -32,29 +54,61 @@ const far_nodes_to_try = 5
 
 // The pieces are in the order of their lowest nodes.
 pub fn find_pieces(adjacency: Adjacency) -> List<Piece> {
+  claim are_all_pieces(adjacency, result)
+
   node_count = adjacency.node_count()
   var searcher = Searcher { adjacency, is_seen: List.filled(node_count, false) }
   var has_piece = List.filled(node_count, false), pieces = List<Piece>()
   for node in 0..node_count {
+    spec covered = nodes_of(pieces)
+
+    invariant searcher.adjacency == adjacency and has_piece.size == node_count
+    invariant every piece in pieces { piece.is_in(adjacency) }
+    invariant are_different_nodes(covered, node_count) and is_closed(adjacency, covered)
+    invariant every other in 0..node_count { has_piece[other] == covered.has(other) }
+    invariant every earlier in 0..node { has_piece[earlier] }
+
     if has_piece[node] { continue }
     levels = searcher.levels_from(node)
-    for member in levels.nodes { has_piece[member] = true }
+    for count, member in levels.nodes {
+      invariant has_piece.size == node_count
+      invariant every other, is_marked in has_piece {
+        is_marked == (covered.has(other) or levels.nodes[..count].has(other))
+      }
+
+      has_piece[member] = true
+    }
+
     first_try =
       levels.nodes.min_by(member => adjacency.rank(member)) else panic("a piece has a node")
-    pieces.push(searcher.find_ends(first_try))
+    piece = searcher.find_ends(first_try)
+    proof pieces_that_meet_are_the_same(adjacency, levels.nodes, piece.from_end.nodes, first_try)
+    proof adding_a_piece(adjacency, covered, piece.from_end.nodes, node)
+    prove nodes_of(pieces + [piece]) == covered + piece.from_end.nodes
+    pieces.push(piece)
   }
 
+  proof there_are_no_more_than_all(nodes_of(pieces), node_count)
   pieces
 }
 
 // `is_seen` is all false between searches. They share it so that each takes time in proportion to
 // its own piece, and not to the whole graph.
 type Searcher { adjacency: read Adjacency, is_seen: List<Bool> }
+  claim @is_seen.size == @adjacency.node_count() and every is_seen in @is_seen { not is_seen }
 
 fn Searcher.find_ends(edit self, first_try: Int) -> Piece {
+  proved require 0 <= first_try < @adjacency.node_count()
+  claim @adjacency == old @adjacency
+  claim result.is_in(@adjacency) and result.from_end.nodes.has(first_try)
+
   var near = @levels_from(first_try)
   loop {
+    invariant @adjacency == old @adjacency
+    invariant is_piece(@adjacency, near.nodes) and near.nodes.has(first_try)
+
     far = @best_from_far_side(near)
+    proof pieces_that_meet_are_the_same(@adjacency, far.nodes, near.nodes, far.root())
     if far.depth() > near.depth() {
       near = far
       continue
@@ -69,6 +123,10 @@ fn Searcher.find_ends(edit self, first_try: Int) -> Piece {
 // Searches from a few nodes of the last level, no two with the same degree. It returns the deepest
 // levels that it finds, and the narrowest of those.
 fn Searcher.best_from_far_side(edit self, near: Levels) -> Levels {
+  proved require is_piece(@adjacency, near.nodes)
+  claim @adjacency == old @adjacency
+  claim is_piece(@adjacency, result.nodes) and near.nodes.has(result.root())
+
   var roots = near.at(near.depth()).sorted_by(node => @adjacency.rank(node))
   roots.dedup_by(node => @adjacency.degree(node))
   roots.truncate(far_nodes_to_try)
@@ -83,12 +141,29 @@ fn Searcher.best_from_far_side(edit self, near: Levels) -> Levels {
 }
 
 fn Searcher.levels_from(edit self, root: Int) -> Levels {
+  proved require 0 <= root < @adjacency.node_count()
+  claim @adjacency == old @adjacency
+  claim is_piece(@adjacency, result.nodes) and result.root() == root
+
   var nodes: List<Int> = [root], starts: List<Int> = [0], level_start = 0
   @is_seen[root] = true
   while level_start < nodes.size {
+    invariant is_search_so_far(@adjacency, root, nodes, @is_seen, level_start)
+    invariant cuts_up(starts, level_start) and starts.size <= level_start + 1
+    invariant every level in 1..starts.size { starts[level - 1] < starts[level] }
+
     level_end = nodes.size
     for index in level_start..level_end {
-      for neighbor in @adjacency.neighbors(nodes[index]) {
+      invariant is_search_so_far(@adjacency, root, nodes, @is_seen, index)
+        and level_end <= nodes.size
+
+      spec node = nodes[index]
+      for count, neighbor in @adjacency.neighbors(nodes[index]) {
+        invariant is_search_so_far(@adjacency, root, nodes, @is_seen, index)
+          and level_end <= nodes.size
+        invariant nodes[index] == node
+        invariant every other in @adjacency.neighbors(node)[..count] { @is_seen[other] }
+
         if @is_seen[neighbor] { continue }
         @is_seen[neighbor] = true
         nodes.push(neighbor)
@@ -101,4 +176,22 @@ fn Searcher.levels_from(edit self, root: Int) -> Levels {
 
   for node in nodes { @is_seen[node] = false }
   Levels { nodes, starts }
+}
+
+// The search has found `nodes` and marked just those, and has been through the first `done`.
+spec fn is_search_so_far(
+  adjacency: Adjacency,
+  root: Int,
+  nodes: [Int],
+  is_seen: [Bool],
+  done: Int,
+) -> Bool {
+  nodes.size > 0
+    and nodes[0] == root
+    and 0 <= done <= nodes.size
+    and is_seen.size == adjacency.node_count()
+    and are_different_nodes(nodes, is_seen.size)
+    and is_connected(adjacency, nodes)
+    and (every node, is_marked in is_seen { is_marked == nodes.has(node) })
+    and every index in 0..done { has_neighbors_of(adjacency, nodes, nodes[index]) }
 }
