@@ -7,7 +7,7 @@ import ./src/comparison
 import ./src/cuthill_mckee
 import ./src/graph
 import ./src/measures
-import ./src/ordering
+import ./src/ordering { lists_each_node_once }
 import ./src/pieces { find_pieces }
 import ./src/recount { is_recount }
 import ./src/sloan as sloan_sweep
@@ -53,8 +53,8 @@ pub fn reorder(graph: Graph, goal: Measure) -> Best {
   adjacency = Adjacency(graph)
   pieces = find_pieces(adjacency)
   incoming = Ordering.identity(graph.node_count)
-  by_cuthill_mckee = checked_ordering(graph, cuthill_mckee.sweep(pieces))
-  by_sloan = checked_ordering(graph, sloan_sweep.sweep(adjacency, pieces))
+  by_cuthill_mckee = to_ordering(cuthill_mckee.sweep(pieces))
+  by_sloan = to_ordering(sloan_sweep.sweep(adjacency, pieces))
   compared = Comparison {
     incoming: measure(graph, incoming),
     reverse_cuthill_mckee: measure(graph, by_cuthill_mckee),
@@ -91,7 +91,7 @@ pub fn distant_pairs(graph: Graph) -> List<(Int, Int)> {
 pub fn reverse_cuthill_mckee(graph: Graph) -> Ordering {
   claim result.size() == graph.node_count
 
-  checked_ordering(graph, cuthill_mckee.sweep(find_pieces(Adjacency(graph))))
+  to_ordering(cuthill_mckee.sweep(find_pieces(Adjacency(graph))))
 }
 
 // Sloan's ordering, which tends to have the smaller profile and wavefront. It may be worse than the
@@ -100,13 +100,14 @@ pub fn sloan(graph: Graph) -> Ordering {
   claim result.size() == graph.node_count
 
   adjacency = Adjacency(graph)
-  checked_ordering(graph, sloan_sweep.sweep(adjacency, find_pieces(adjacency)))
+  to_ordering(sloan_sweep.sweep(adjacency, find_pieces(adjacency)))
 }
 
-// The sweeps aren't proved, so this is what keeps a bug in one from reaching a caller's data.
-fn checked_ordering(graph: Graph, take nodes: List<Int>) -> Ordering {
-  claim result.size() == graph.node_count
+// Each sweep is proved to place every node once, so its list is never refused.
+fn to_ordering(take nodes: List<Int>) -> Ordering {
+  proved require lists_each_node_once(nodes)
+  claim result.nodes == old nodes
+  claim never panics
 
-  if nodes.size != graph.node_count { panic("a sweep placed the wrong number of nodes") }
   Ordering(nodes) catch e { panic("a sweep went wrong: {e}") }
 }

@@ -9,6 +9,10 @@ pub spec fn is_piece(adjacency: Adjacency, nodes: [Int]) -> Bool {
     and is_closed(adjacency, nodes)
 }
 
+pub spec fn has_each_node_once(nodes: [Int], node_count: Int) -> Bool {
+  nodes.size == node_count and are_different_nodes(nodes, node_count)
+}
+
 pub spec fn are_different_nodes(nodes: [Int], node_count: Int) -> Bool {
   are_nodes(nodes, node_count) and nodes.all_distinct(node => node)
 }

@@ -4,8 +4,8 @@
 // go to a node that's as far away as possible, and repeat for as long as the distance grows.
 import ./adjacency { Adjacency }
 import ./connected {
-  are_different_nodes, adding_a_piece, pieces_that_meet_are_the_same, has_neighbors_of, is_closed,
-  is_connected, is_piece, there_are_no_more_than_all,
+  are_different_nodes, adding_a_piece, pieces_that_meet_are_the_same, has_each_node_once,
+  has_neighbors_of, is_closed, is_connected, is_piece, there_are_no_more_than_all,
 }
 import ./runs { cuts_up }
 
@@ -21,8 +21,7 @@ pub spec fn Piece.is_in(self, adjacency: Adjacency) -> Bool {
 // Each node of the graph is in exactly one of the pieces.
 pub spec fn are_all_pieces(adjacency: Adjacency, pieces: [Piece]) -> Bool {
   (every piece in pieces { piece.is_in(adjacency) })
-    and are_different_nodes(nodes_of(pieces), adjacency.node_count())
-    and nodes_of(pieces).size == adjacency.node_count()
+    and has_each_node_once(nodes_of(pieces), adjacency.node_count())
 }
 
 pub spec fn nodes_of(pieces: [Piece]) -> [Int] { pieces.flat_map(piece => piece.from_end.nodes) }

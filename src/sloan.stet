@@ -3,17 +3,35 @@
 // It begins at a piece's start, and then keeps choosing among the nodes that are open or beside an
 // open one. It prefers a node that's far from the end, so that none is left behind, and one that
 // would open few others.
+part proofs/sloan
+
 import ./adjacency { Adjacency }
-import ./pieces { Piece }
+import ./connected {
+  adding_a_piece, are_different_nodes, has_all_or_none, has_each_node_once, is_closed,
+  there_are_no_more_than_all,
+}
+import ./pieces { Piece, are_all_pieces, nodes_of }
 
 // These are the weights that Sloan recommends.
 const distance_weight = 1
 const growth_weight = 2
 
 pub fn sweep(adjacency: Adjacency, pieces: [Piece]) -> List<Int> {
+  proved require are_all_pieces(adjacency, pieces)
+  claim has_each_node_once(result, adjacency.node_count())
+
   states = List.filled(adjacency.node_count(), State {})
   var sweeper = Sweeper { adjacency, states }
-  for piece in pieces { sweeper.place_piece(piece) }
+  for count, piece in pieces {
+    invariant sweeper.adjacency == adjacency and sweeper.begun == nodes_of(pieces[..count])
+    invariant sweeper.is_between_pieces()
+
+    proof piece_is_new(pieces, count)
+    sweeper.place_piece(piece)
+  }
+
+  proof there_are_no_more_than_all(nodes_of(pieces), adjacency.node_count())
+  proof there_are_no_more_than_all(sweeper.order, adjacency.node_count())
   take sweeper.order
 }
 
@@ -37,38 +55,100 @@ type Sweeper {
   // comes out first, and the others are skipped.
   queue: Heap<Candidate> = Heap(),
   order: List<Int> = [],
+  // The nodes of this piece and the earlier ones. The sweep never strays outside them.
+  begun: ProofOnly<List<Int>> = proof_only([]),
 }
+  claim @states.size == @adjacency.node_count()
+  claim are_different_nodes(@begun, @states.size) and is_closed(@adjacency, @begun)
+  claim every candidate in @queue.items() { @begun.has(candidate.node) }
+  claim every node, state in @states { state.stage is :unopened or @begun.has(node) }
+  claim are_different_nodes(@order, @states.size)
+  claim every node, state in @states { (state.stage is :placed) == @order.has(node) }
 
 fn Sweeper.place_piece(edit self, piece: Piece) {
+  proved require piece.is_in(@adjacency) and not @begun.has(piece.start) and @is_between_pieces()
+  claim @adjacency == old @adjacency and @begun == old @begun + piece.from_end.nodes
+  claim @is_between_pieces()
+
+  proof adding_a_piece(@adjacency, @begun, piece.from_end.nodes, piece.start)
+  @set_priorities(piece)
+  @begun = proof_only(@begun + piece.from_end.nodes)
+  @place(piece.start)
+  while @queue.pop(goes_first) is some(candidate) {
+    invariant @adjacency == old @adjacency and @begun == old @begun + piece.from_end.nodes
+    invariant @order.has(piece.start) and every node in old @begun { @order.has(node) }
+    invariant @has_queued_all_but(none) and @has_opened_neighbors_of(@order)
+
+    if @states[candidate.node].stage is not :placed { @place(candidate.node) }
+  }
+
+  // No node is open, so no link leads out of those that are placed.
+  proof has_all_or_none(@adjacency, @order, piece.from_end.nodes)
+}
+
+fn Sweeper.set_priorities(edit self, piece: Piece) {
+  claim @has_kept_all_of(old self) and @has_same_stages_as(old self)
+
   for distance in 0..=piece.from_end.depth() {
+    invariant @has_kept_all_of(old self) and @has_same_stages_as(old self)
+
     for node in piece.from_end.at(distance) {
+      invariant @has_kept_all_of(old self) and @has_same_stages_as(old self)
+
       growth = @adjacency.degree(node) + 1
       @states[node].priority = distance_weight * distance - growth_weight * growth
     }
   }
-
-  @place(piece.start)
-  while @queue.pop(goes_first) is some(candidate) {
-    if @states[candidate.node].stage is not :placed { @place(candidate.node) }
-  }
 }
 
 fn Sweeper.place(edit self, node: Int) {
+  proved require @begun.has(node) and not @order.has(node)
+  proved require @has_queued_all_but(node) and @has_opened_neighbors_of(@order)
+  claim @adjacency == old @adjacency and @begun == old @begun and @order == old @order + [node]
+  claim @has_queued_all_but(none) and @has_opened_neighbors_of(@order)
+
   @open(node)
   @states[node].stage = :placed
   @order.push(node)
-  for neighbor in @adjacency.neighbors(node) { @open(neighbor) }
+  for count, neighbor in @adjacency.neighbors(node) {
+    invariant @adjacency == old @adjacency
+      and @begun == old @begun
+      and @order == old @order + [node]
+    invariant @has_queued_all_but(none) and @has_opened_neighbors_of(old @order)
+    invariant every other in @adjacency.neighbors(node)[..count] {
+      @states[other].stage is not :unopened
+    }
+
+    @open(neighbor)
+  }
 }
 
 // Once a node is open, it no longer counts against itself or any of its neighbors.
 fn Sweeper.open(edit self, node: Int) {
+  proved require @begun.has(node)
+  claim @has_kept_all_of(old self)
+  claim every other, was in old @states {
+    @states[other].stage == if other == node and was.stage is :unopened { :open } else { was.stage }
+  }
+
+  claim if (old @states)[node].stage is :unopened { @is_queued(node) }
+
   if @states[node].stage is not :unopened { return }
   @states[node].stage = :open
+  spec opened = self
   @raise(node)
-  for neighbor in @adjacency.neighbors(node) { @raise(neighbor) }
+  for neighbor in @adjacency.neighbors(node) {
+    invariant @has_kept_all_of(old self) and @has_same_stages_as(opened) and @is_queued(node)
+
+    @raise(neighbor)
+  }
 }
 
 fn Sweeper.raise(edit self, node: Int) {
+  proved require @begun.has(node)
+  claim @has_kept_all_of(old self) and @has_same_stages_as(old self)
+  claim @states[node].stage is :placed or @is_queued(node)
+
   edit state = @states[node]
   if state.stage is :placed { return }
   state.priority += growth_weight

@@ -1,0 +1,50 @@
+// Terms and lemmas for the proof that Sloan's sweep places each node once.
+part of sloan
+
+spec fn Sweeper.is_between_pieces(self) -> Bool {
+  @has_opened_neighbors_of(@order) and every node in @begun { @order.has(node) }
+}
+
+spec fn Sweeper.is_queued(self, node: Int) -> Bool {
+  any candidate in @queue.items() { candidate.node == node }
+}
+
+// Every open node is in the queue, so the sweep can't end without it. One may be left out.
+spec fn Sweeper.has_queued_all_but(self, left_out: Int?) -> Bool {
+  every node, state in @states {
+    if state.stage is :open and node != left_out { @is_queued(node) }
+  }
+}
+
+spec fn Sweeper.has_opened_neighbors_of(self, nodes: [Int]) -> Bool {
+  every node in nodes {
+    every other, state in @states {
+      if @adjacency.joins(node, other) { state.stage is not :unopened }
+    }
+  }
+}
+
+// Only the states have changed, and the queue may have grown.
+spec fn Sweeper.has_kept_all_of(self, earlier: Sweeper) -> Bool {
+  @adjacency == earlier.adjacency
+    and @begun == earlier.begun
+    and @order == earlier.order
+    and @states.size == earlier.states.size
+    and every node in 0..@states.size {
+      if earlier.is_queued(node) { @is_queued(node) }
+    }
+}
+
+spec fn Sweeper.has_same_stages_as(self, earlier: Sweeper) -> Bool {
+  @states.size == earlier.states.size
+    and every node, was in earlier.states { @states[node].stage == was.stage }
+}
+
+proof fn piece_is_new(pieces: [Piece], index: Int) {
+  require nodes_of(pieces).all_distinct(node => node), 0 <= index < pieces.size
+  claim nodes_of(pieces[..index + 1]) == nodes_of(pieces[..index]) + pieces[index].from_end.nodes
+  claim every node in pieces[index].from_end.nodes { not nodes_of(pieces[..index]).has(node) }
+
+  prove nodes_of(pieces)
+    == nodes_of(pieces[..index]) + pieces[index].from_end.nodes + nodes_of(pieces[index + 1..])
+}
