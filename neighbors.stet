@@ -31,6 +31,8 @@ pub fn reorder(graph: Graph, goal: Measure) -> Best {
   spec unchanged = Ordering.identity(graph.node_count)
   spec achieved = result.measures.get(goal)
 
+  claim terminates
+
   // The ordering is one of the three candidates, and all that's reported is a true count.
   claim result.ordering.size() == graph.node_count
   claim result.ordering == match result.method {
@@ -75,6 +77,7 @@ pub fn reorder(graph: Graph, goal: Measure) -> Best {
 pub fn measure(graph: Graph, ordering: Ordering) -> Measures {
   require ordering.size() == graph.node_count
   claim is_recount(result, graph.links, ordering.positions)
+  claim terminates
 
   measures.measure(graph, ordering)
 }
@@ -83,6 +86,8 @@ pub fn measure(graph: Graph, ordering: Ordering) -> Measures {
 // lowest nodes. Each of the two is as far from the other as any node is, though another pair may be
 // farther apart.
 pub fn distant_pairs(graph: Graph) -> List<(Int, Int)> {
+  claim terminates
+
   find_pieces(Adjacency(graph)).map(piece => (piece.start, piece.end()))
 }
 
@@ -90,6 +95,7 @@ pub fn distant_pairs(graph: Graph) -> List<(Int, Int)> {
 // than the graph's own order.
 pub fn reverse_cuthill_mckee(graph: Graph) -> Ordering {
   claim result.size() == graph.node_count
+  claim terminates
 
   to_ordering(cuthill_mckee.sweep(find_pieces(Adjacency(graph))))
 }
@@ -98,6 +104,7 @@ pub fn reverse_cuthill_mckee(graph: Graph) -> Ordering {
 // graph's own order.
 pub fn sloan(graph: Graph) -> Ordering {
   claim result.size() == graph.node_count
+  claim terminates
 
   adjacency = Adjacency(graph)
   to_ordering(sloan_sweep.sweep(adjacency, find_pieces(adjacency)))

@@ -105,9 +105,12 @@ fn Searcher.find_ends(edit self, first_try: Int) -> Piece {
   loop {
     invariant @adjacency == old @adjacency
     invariant is_piece(@adjacency, near.nodes) and near.nodes.has(first_try)
+    decreases @adjacency.node_count() - near.depth()
 
     far = @best_from_far_side(near)
     proof pieces_that_meet_are_the_same(@adjacency, far.nodes, near.nodes, far.root())
+    proof there_are_no_more_than_all(far.nodes, @adjacency.node_count())
+    proof there_are_no_more_than_all(near.nodes, @adjacency.node_count())
     if far.depth() > near.depth() {
       near = far
       continue
@@ -150,7 +153,9 @@ fn Searcher.levels_from(edit self, root: Int) -> Levels {
     invariant is_search_so_far(@adjacency, root, nodes, @is_seen, level_start)
     invariant cuts_up(starts, level_start) and starts.size <= level_start + 1
     invariant every level in 1..starts.size { starts[level - 1] < starts[level] }
+    decreases @is_seen.size - level_start
 
+    proof there_are_no_more_than_all(nodes, @is_seen.size)
     level_end = nodes.size
     for index in level_start..level_end {
       invariant is_search_so_far(@adjacency, root, nodes, @is_seen, index)

@@ -78,7 +78,9 @@ fn Sweeper.place_piece(edit self, piece: Piece) {
     invariant @adjacency == old @adjacency and @begun == old @begun + piece.from_end.nodes
     invariant @order.has(piece.start) and every node in old @begun { @order.has(node) }
     invariant @has_queued_all_but(none) and @has_opened_neighbors_of(@order)
+    decreases (@states.size - @order.size, @queue.size)
 
+    proof there_are_no_more_than_all(@order, @states.size)
     if @states[candidate.node].stage is not :placed { @place(candidate.node) }
   }
 
