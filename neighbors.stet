@@ -31,7 +31,10 @@ pub fn reorder(graph: Graph, goal: Measure) -> Best {
   spec unchanged = Ordering.identity(graph.node_count)
   spec achieved = result.measures.get(goal)
 
+  // It always returns, unless a profile is too large for an Int, which takes billions of nodes.
   claim terminates
+  claim never panics except [measures.profile_overflows]
+  claim before measures.profile_overflows() { graph.node_count > 3_000_000_000 }
 
   // The ordering is one of the three candidates, and all that's reported is a true count.
   claim result.ordering.size() == graph.node_count
@@ -78,6 +81,8 @@ pub fn measure(graph: Graph, ordering: Ordering) -> Measures {
   require ordering.size() == graph.node_count
   claim is_recount(result, graph.links, ordering.positions)
   claim terminates
+  claim never panics except [measures.profile_overflows]
+  claim before measures.profile_overflows() { graph.node_count > 3_000_000_000 }
 
   measures.measure(graph, ordering)
 }
@@ -87,6 +92,7 @@ pub fn measure(graph: Graph, ordering: Ordering) -> Measures {
 // farther apart.
 pub fn distant_pairs(graph: Graph) -> List<(Int, Int)> {
   claim terminates
+  claim never panics
 
   find_pieces(Adjacency(graph)).map(piece => (piece.start, piece.end()))
 }
@@ -96,6 +102,7 @@ pub fn distant_pairs(graph: Graph) -> List<(Int, Int)> {
 pub fn reverse_cuthill_mckee(graph: Graph) -> Ordering {
   claim result.size() == graph.node_count
   claim terminates
+  claim never panics
 
   to_ordering(cuthill_mckee.sweep(find_pieces(Adjacency(graph))))
 }
@@ -105,6 +112,7 @@ pub fn reverse_cuthill_mckee(graph: Graph) -> Ordering {
 pub fn sloan(graph: Graph) -> Ordering {
   claim result.size() == graph.node_count
   claim terminates
+  claim never panics
 
   adjacency = Adjacency(graph)
   to_ordering(sloan_sweep.sweep(adjacency, find_pieces(adjacency)))

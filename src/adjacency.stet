@@ -53,6 +53,9 @@ pub fn Adjacency.neighbors(self, node: Int) -> [Int] {
 
 pub fn Adjacency.degree(self, node: Int) -> Int { @starts[node + 1] - @starts[node] }
 
+// The total of the degrees of the first `count` nodes.
+pub spec fn Adjacency.degrees_below(self, count: Int) -> Int { @starts.get(count) else 0 }
+
 // Nodes with fewer neighbors come first, and the lower number wins a tie.
 pub fn Adjacency.rank(self, node: Int) -> (Int, Int) { (@degree(node), node) }
 

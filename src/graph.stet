@@ -26,6 +26,8 @@ pub fn Graph.new(node_count: Size, take links: List<Link>) -> Graph fails NoSuch
     result.node_count == node_count and result.links == old links
   }
 
+  claim never panics
+
   for link_index, (a, b) in links {
     if not 0 <= a < node_count { fail NoSuchNode { link_index, node: a } }
     if not 0 <= b < node_count { fail NoSuchNode { link_index, node: b } }
@@ -42,6 +44,8 @@ pub fn Graph.renumbered(self, ordering: Ordering) -> Graph {
   claim every index, link in @links {
     result.links[index] == (ordering.positions[link.0], ordering.positions[link.1])
   }
+
+  claim never panics
 
   links = @links.map(((a, b)) => (ordering.positions[a], ordering.positions[b]))
   Graph { node_count: @node_count, links }

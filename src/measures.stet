@@ -35,7 +35,7 @@ pub fn measure(graph: Graph, ordering: Ordering) -> Measures {
 
   Measures {
     bandwidth: reaches.max() else 0,
-    profile: reaches.sum(),
+    profile: total_reach(reaches),
     wavefront: most_open(positions, reaches),
   }
 }
@@ -55,6 +55,25 @@ fn backward_reaches(links: [Link], positions: [Int]) -> List<Int> {
 
   reaches
 }
+
+fn total_reach(reaches: [Int]) -> Int {
+  proved require every found in reaches { 0 <= found < reaches.size }
+  claim result == reaches.sum()
+  claim before profile_overflows() { reaches.size > 3_000_000_000 }
+
+  var total = 0
+  for count, found in reaches {
+    invariant total == reaches[..count].sum()
+    invariant reaches.size > 3_000_000_000 or 0 <= total <= 3_000_000_000 * count
+
+    total = total.checked_add(found) else profile_overflows()
+  }
+
+  total
+}
+
+// This is a function of its own so that a claim can allow just this panic.
+pub fn profile_overflows() -> never { panic("the profile is too large for an Int") }
 
 // Each node is open for one run of steps, which ends at its position. So it's enough to mark where
 // the runs begin and end, and keep a running total.

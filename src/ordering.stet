@@ -31,6 +31,7 @@ const unplaced = -1
 pub fn Ordering.new(take nodes: List<Int>) -> Ordering fails OrderingError {
   claim succeeds == lists_each_node_once(old nodes)
   claim if succeeds { result.nodes == old nodes }
+  claim never panics
 
   var positions = List.filled(nodes.size, unplaced)
   for position, node in nodes {
@@ -46,6 +47,7 @@ pub fn Ordering.new(take nodes: List<Int>) -> Ordering fails OrderingError {
 // The ordering that leaves each node where it is.
 pub fn Ordering.identity(size: Size) -> Ordering {
   claim result.nodes.size == size and result.is_identity()
+  claim never panics
 
   nodes = List.filled_by(size, node => node)
   Ordering { nodes, positions: nodes }
@@ -56,6 +58,7 @@ pub fn Ordering.size(self) -> Size { @nodes.size }
 // The ordering that moves each node back to where it came from.
 pub fn Ordering.inverse(self) -> Ordering {
   claim result.nodes == @positions and result.positions == @nodes
+  claim never panics
 
   Ordering { nodes: @positions, positions: @nodes }
 }
@@ -65,6 +68,7 @@ pub fn Ordering.arrange<T: Copy>(self, items: [T]) -> List<T> {
   require items.size == @size()
   claim result.size == items.size
   claim every node, position in @positions { identical(result[position], items[node]) }
+  claim never panics
 
   @nodes.map(node => items[node])
 }
@@ -74,6 +78,7 @@ pub fn Ordering.restore<T: Copy>(self, items: [T]) -> List<T> {
   require items.size == @size()
   claim result.size == items.size
   claim every node, position in @positions { identical(result[node], items[position]) }
+  claim never panics
 
   @positions.map(position => items[position])
 }
@@ -85,6 +90,8 @@ pub fn Ordering.arrange_matrix<T: Copy>(self, rows: [List<T>]) -> List<List<T>> 
   claim every i, row in result {
     every j, cell in row { identical(cell, rows[@nodes[i]][@nodes[j]]) }
   }
+
+  claim never panics
 
   @nodes.map(node => @arrange(rows[node]))
 }

@@ -64,6 +64,8 @@ type Sweeper {
   claim every node, state in @states { state.stage is :unopened or @begun.has(node) }
   claim are_different_nodes(@order, @states.size)
   claim every node, state in @states { (state.stage is :placed) == @order.has(node) }
+  // This keeps the priorities from overflowing.
+  claim every state in @states { state.priority <= priority_limit(@adjacency, @states) }
 
 fn Sweeper.place_piece(edit self, piece: Piece) {
   proved require piece.is_in(@adjacency) and not @begun.has(piece.start) and @is_between_pieces()
@@ -89,16 +91,20 @@ fn Sweeper.place_piece(edit self, piece: Piece) {
 }
 
 fn Sweeper.set_priorities(edit self, piece: Piece) {
+  proved require piece.is_in(@adjacency)
   claim @has_kept_all_of(old self) and @has_same_stages_as(old self)
 
+  proof there_are_no_more_than_all(piece.from_end.nodes, @states.size)
   for distance in 0..=piece.from_end.depth() {
     invariant @has_kept_all_of(old self) and @has_same_stages_as(old self)
 
     for node in piece.from_end.at(distance) {
       invariant @has_kept_all_of(old self) and @has_same_stages_as(old self)
 
+      spec before = @states
       growth = @adjacency.degree(node) + 1
       @states[node].priority = distance_weight * distance - growth_weight * growth
+      proof limit_ignores_priorities(@adjacency, before, @states)
     }
   }
 }
@@ -110,7 +116,9 @@ fn Sweeper.place(edit self, node: Int) {
   claim @has_queued_all_but(none) and @has_opened_neighbors_of(@order)
 
   @open(node)
+  spec before = @states
   @states[node].stage = :placed
+  proof limit_ignores_priorities(@adjacency, before, @states)
   @order.push(node)
   for count, neighbor in @adjacency.neighbors(node) {
     invariant @adjacency == old @adjacency
@@ -137,22 +145,32 @@ fn Sweeper.open(edit self, node: Int) {
 
   if @states[node].stage is not :unopened { return }
   @states[node].stage = :open
+  proof opening_lifts_the_limit(@adjacency, old @states, @states, node)
   spec opened = self
+  spec limit_before = priority_limit(@adjacency, old @states)
   @raise(node)
-  for neighbor in @adjacency.neighbors(node) {
+  for count, neighbor in @adjacency.neighbors(node) {
     invariant @has_kept_all_of(old self) and @has_same_stages_as(opened) and @is_queued(node)
+    invariant every state in @states {
+      state.priority <= limit_before + growth_weight * (count + 1)
+    }
 
+    proof limit_ignores_priorities(@adjacency, opened.states, @states)
     @raise(neighbor)
   }
 }
 
 fn Sweeper.raise(edit self, node: Int) {
   proved require @begun.has(node)
+  proved require @states[node].priority + growth_weight <= priority_limit(@adjacency, @states)
+  claim every other, was in old @states { @states[other].priority <= was.priority + growth_weight }
   claim @has_kept_all_of(old self) and @has_same_stages_as(old self)
   claim @states[node].stage is :placed or @is_queued(node)
 
+  proof limit_is_small(@adjacency, @states)
   edit state = @states[node]
   if state.stage is :placed { return }
   state.priority += growth_weight
   @queue.push(Candidate { priority: state.priority, node }, goes_first)
+  proof limit_ignores_priorities(@adjacency, old @states, @states)
 }

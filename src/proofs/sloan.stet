@@ -1,4 +1,4 @@
-// Terms and lemmas for the proof that Sloan's sweep places each node once.
+// Terms and lemmas for the proof that Sloan's sweep places each node once, and never overflows.
 part of sloan
 
 spec fn Sweeper.is_between_pieces(self) -> Bool {
@@ -47,4 +47,49 @@ proof fn piece_is_new(pieces: [Piece], index: Int) {
 
   prove nodes_of(pieces)
     == nodes_of(pieces[..index]) + pieces[index].from_end.nodes + nodes_of(pieces[index + 1..])
+}
+
+// A priority starts below the weighted number of nodes, and rises by one weight for each raise.
+spec fn priority_limit(adjacency: Adjacency, states: [State]) -> Int {
+  opaque
+
+  claim result >= distance_weight * states.size
+
+  distance_weight * states.size
+    + growth_weight * range_list(0, states.size).sum(node => raises_by(adjacency, states, node))
+}
+
+// Opening a node raises it and each of its neighbors.
+spec fn raises_by(adjacency: Adjacency, states: [State], node: Int) -> Int {
+  claim result >= 0
+
+  if 0 <= node < min(states.size, adjacency.node_count()) and states[node].stage is not :unopened {
+    adjacency.degrees_below(node + 1) - adjacency.degrees_below(node) + 1
+  } else {
+    0
+  }
+}
+
+proof fn limit_ignores_priorities(adjacency: Adjacency, before: [State], after: [State]) {
+  require before.size == after.size
+  require every node, was in before { (was.stage is :unopened) == (after[node].stage is :unopened) }
+  claim priority_limit(adjacency, after) == priority_limit(adjacency, before)
+}
+
+proof fn opening_lifts_the_limit(adjacency: Adjacency, before: [State], after: [State], node: Int) {
+  require before.size == adjacency.node_count(), 0 <= node < before.size
+  require before[node].stage is :unopened,
+    after == before.with_item_at(node, State { ..before[node], stage: :open })
+  claim priority_limit(adjacency, after)
+    == priority_limit(adjacency, before) + growth_weight * raises_by(adjacency, after, node)
+}
+
+proof fn limit_is_small(adjacency: Adjacency, states: [State]) {
+  require states.size == adjacency.node_count()
+  claim priority_limit(adjacency, states) < 1 << 62
+
+  prove every count in 0..states.size + 1 {
+    range_list(0, count).sum(node => raises_by(adjacency, states, node))
+      <= count + adjacency.degrees_below(count)
+  }
 }
