@@ -2,7 +2,7 @@
 part proofs/adjacency
 
 import ./graph { Graph, Link, are_nodes, has_link, stay_inside }
-import ./runs { cuts_up, has_between, is_in_run, shuffling_keeps_runs, slice_has }
+import ./runs { cuts_up, has_between, is_in_run, shuffling_keeps_runs }
 
 // A node's neighbors are targets[starts[node]..starts[node + 1]]. Loops and repeats are left out,
 // and the rest are sorted by rank, so nothing that's built on this depends on how the links were
@@ -136,8 +136,6 @@ fn Adjacency.drop_loops_and_repeats(edit self) {
   for node in 0..node_count {
     spec new_starts = @starts[..node] + [kept]
 
-    invariant @starts.size == node_count + 1 and @targets.size == old @targets.size
-    invariant last_seen_from.size == node_count and every from in last_seen_from { from < node }
     invariant 0 <= kept <= @starts[node] and are_nodes(@targets, node_count)
     invariant cuts_up(new_starts, kept) and has_rows_without_loops(new_starts, @targets, old self)
 
@@ -149,7 +147,6 @@ fn Adjacency.drop_loops_and_repeats(edit self) {
     last_seen_from[node] = node
     row_start = replace(edit @starts[node], kept)
     for index in row_start..@starts[node + 1] {
-      invariant @targets.size == before.size and last_seen_from.size == node_count
       invariant @starts[node] <= kept <= index and are_nodes(@targets, node_count)
       invariant every at, was in before { @starts[node] <= at < kept or @targets[at] == was }
       invariant every other, from in last_seen_from {
@@ -178,7 +175,6 @@ fn Adjacency.sort_by_rank(edit self) {
 
   ranks = List.filled_by(@node_count(), node => @rank(node))
   for node in 0..@node_count() {
-    invariant @starts == old @starts and @targets.size == old @targets.size
     invariant are_nodes(@targets, ranks.size)
     invariant every a in 0..ranks.size {
       every b in 0..ranks.size { is_in_run(@starts, @targets, a, b) == (old self).joins(a, b) }

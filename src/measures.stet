@@ -63,7 +63,6 @@ fn total_reach(reaches: [Int]) -> Int {
 
   var total = 0
   for count, found in reaches {
-    invariant total == reaches[..count].sum()
     invariant reaches.size > 3_000_000_000 or 0 <= total <= 3_000_000_000 * count
 
     total = total.checked_add(found) else profile_overflows()

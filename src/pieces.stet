@@ -61,8 +61,7 @@ pub fn find_pieces(adjacency: Adjacency) -> List<Piece> {
   for node in 0..node_count {
     spec covered = nodes_of(pieces)
 
-    invariant searcher.adjacency == adjacency and has_piece.size == node_count
-    invariant every piece in pieces { piece.is_in(adjacency) }
+    // The pieces so far don't overlap, and no link leads out of them, so the next one is all new.
     invariant are_different_nodes(covered, node_count) and is_closed(adjacency, covered)
     invariant every other in 0..node_count { has_piece[other] == covered.has(other) }
     invariant every earlier in 0..node { has_piece[earlier] }
@@ -70,7 +69,6 @@ pub fn find_pieces(adjacency: Adjacency) -> List<Piece> {
     if has_piece[node] { continue }
     levels = searcher.levels_from(node)
     for count, member in levels.nodes {
-      invariant has_piece.size == node_count
       invariant every other, is_marked in has_piece {
         is_marked == (covered.has(other) or levels.nodes[..count].has(other))
       }
@@ -103,14 +101,13 @@ fn Searcher.find_ends(edit self, first_try: Int) -> Piece {
 
   var near = @levels_from(first_try)
   loop {
-    invariant @adjacency == old @adjacency
+    // The search stays in one piece, and its levels can't get deeper than there are nodes.
     invariant is_piece(@adjacency, near.nodes) and near.nodes.has(first_try)
     decreases @adjacency.node_count() - near.depth()
 
     far = @best_from_far_side(near)
     proof pieces_that_meet_are_the_same(@adjacency, far.nodes, near.nodes, far.root())
     proof there_are_no_more_than_all(far.nodes, @adjacency.node_count())
-    proof there_are_no_more_than_all(near.nodes, @adjacency.node_count())
     if far.depth() > near.depth() {
       near = far
       continue

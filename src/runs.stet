@@ -18,11 +18,6 @@ pub spec fn has_between(nodes: [Int], from: Int, to: Int, node: Int) -> Bool {
   any index in from..to { 0 <= index < nodes.size and nodes[index] == node }
 }
 
-pub proof fn slice_has(nodes: [Int], from: Int, to: Int, node: Int) {
-  require 0 <= from <= to <= nodes.size
-  claim nodes[from..to].has(node) == has_between(nodes, from, to, node)
-}
-
 pub proof fn shuffling_keeps_runs(starts: [Int], before: [Int], after: [Int], shuffled: Int) {
   require cuts_up(starts, before.size), after.size == before.size, 0 <= shuffled < starts.size - 1
 
@@ -36,9 +31,5 @@ pub proof fn shuffling_keeps_runs(starts: [Int], before: [Int], after: [Int], sh
     every node: Int {
       is_in_run(starts, after, run, node) == is_in_run(starts, before, run, node)
     }
-  } by {
-    slice_has(before, from, to, node)
-    slice_has(after, from, to, node)
-    cases run == shuffled
   }
 }

@@ -77,8 +77,6 @@ fn Sweeper.place_piece(edit self, piece: Piece) {
   @begun = proof_only(@begun + piece.from_end.nodes)
   @place(piece.start)
   while @queue.pop(goes_first) is some(candidate) {
-    invariant @adjacency == old @adjacency and @begun == old @begun + piece.from_end.nodes
-    invariant @order.has(piece.start) and every node in old @begun { @order.has(node) }
     invariant @has_queued_all_but(none) and @has_opened_neighbors_of(@order)
     decreases (@states.size - @order.size, @queue.size)
 
@@ -96,11 +94,7 @@ fn Sweeper.set_priorities(edit self, piece: Piece) {
 
   proof there_are_no_more_than_all(piece.from_end.nodes, @states.size)
   for distance in 0..=piece.from_end.depth() {
-    invariant @has_kept_all_of(old self) and @has_same_stages_as(old self)
-
     for node in piece.from_end.at(distance) {
-      invariant @has_kept_all_of(old self) and @has_same_stages_as(old self)
-
       spec before = @states
       growth = @adjacency.degree(node) + 1
       @states[node].priority = distance_weight * distance - growth_weight * growth

@@ -14,10 +14,6 @@ proof fn ends_add_up(links: [Link], node: Int) {
   claim ends_below(links, node + 1) == ends_below(links, node) + ends_at(links, node)
 }
 
-proof fn ends_grow(links: [Link], low: Int, high: Int) {
-  claim if low <= high { ends_below(links, low) <= ends_below(links, high) }
-}
-
 // Each row has room for its node's links, between the end of the row before it and its own end.
 spec fn has_room(ends: [Int], links: [Link]) -> Bool {
   ends.size > 0
@@ -35,17 +31,7 @@ proof fn running_totals_leave_room(ends: [Int], links: [Link]) {
   require every node, end in ends { end == ends_below(links, node + 1) }
   claim has_room(ends, links)
 
-  prove every node in 0..ends.size {
-    ends[node] == ends_below(links, node) + ends_at(links, node)
-  } by {
-    ends_add_up(links, node)
-  }
-
-  prove every later in 0..ends.size {
-    every earlier in 0..later { ends[earlier] <= ends[later] - ends_at(links, later) }
-  } by {
-    ends_grow(links, earlier + 1, later)
-  }
+  prove every node in 0..ends.size { ends[node] == ends_below(links, node) + ends_at(links, node) }
 }
 
 // The rows that `starts` has so far hold the original's neighbors, but for each node itself.

@@ -44,9 +44,6 @@ proof fn piece_is_new(pieces: [Piece], index: Int) {
   require nodes_of(pieces).all_distinct(node => node), 0 <= index < pieces.size
   claim nodes_of(pieces[..index + 1]) == nodes_of(pieces[..index]) + pieces[index].from_end.nodes
   claim every node in pieces[index].from_end.nodes { not nodes_of(pieces[..index]).has(node) }
-
-  prove nodes_of(pieces)
-    == nodes_of(pieces[..index]) + pieces[index].from_end.nodes + nodes_of(pieces[index + 1..])
 }
 
 // A priority starts below the weighted number of nodes, and rises by one weight for each raise.
