@@ -13,6 +13,7 @@
 4. If nothing beats my order, I get it back unchanged, even on a tie.
 5. Each measure that's reported is what I'd get by counting it myself from my links.
 6. A link to a node that doesn't exist is refused, and never dropped silently.
+7. Every graph gets an answer: no call hangs or panics, unless I give it sizes that don't match, or a profile is too large for an Int.
 
 ## Other rules
 - If the two sweeps tie, and both beat the incoming order, reverse Cuthill-McKee wins. The other measures never break a tie.

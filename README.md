@@ -49,15 +49,24 @@ A call panics if it's given an ordering whose size isn't that of the list or the
 Both sweeps are heuristics, so an even better ordering may exist. On one core, `reorder` took about 1.5 seconds for a scrambled square mesh of a million nodes, and 7 seconds for a million nodes with three million random links.
 
 ## What's proved
-These hold for every call that returns.
-- An ordering has each node exactly once, and the one from `reorder` has as many nodes as the graph. For the two sweeps, that's because it's checked on every call: a bad sweep would panic.
-- `arrange`, `arrange_matrix` and `renumbered` move each item to its node's position. `restore` and the inverse bring back the original list, and the inverse brings back the original graph. The helpers for lists are proved for lists of Int.
+The proofs assume that memory doesn't run out, and that Stet's standard library does what it claims.
+- Every call in the table finishes without a panic, if its sizes match. The one exception is that `reorder` and `measure` panic if a profile is too large for an Int, which can't happen with 3 billion nodes or fewer.
+- An ordering has each node exactly once. Both sweeps always place every node of the graph, and none twice.
+- The sweeps work from the links that you gave, with none lost or made up, apart from loops. They split the graph into its connected pieces, with each node in exactly one.
+- `arrange`, `arrange_matrix` and `renumbered` move each item to its node's position. `restore` and the inverse bring back the original list, and the inverse brings back the original graph.
 - Every measure that's reported equals a direct recount from the links that you gave (src/recount.stet).
 - `reorder` returns one of its three candidates, and none of them is better on your measure. Unless it's strictly better than the incoming order, it leaves every node where it was.
 - `Graph` and `Ordering` refuse exactly the input that the table says they do.
 
+The helpers for lists and tables are proved just for items that are Ints. No proof says that a sweep's order is a good one, or how long a call takes.
+
+## What's checked on every call
+- An ordering has the size of the list, the table or the graph that it's used with.
+
 ## What's only tested
-- The sweeps are really reverse Cuthill-McKee and Sloan's. They're compared with slow, plain versions on generated graphs.
-- Each piece gets one pair, and each of the two is as far from the other as any node is.
-- The way that the links are listed makes no difference.
-- The calls finish and don't panic, on generated graphs and on eight shapes of a million nodes (test/large.stet).
+The generated graphs have up to 24 nodes with any links, or up to 200 in six shapes. The slow, plain versions are in tests/model.tests, and haven't been compared with an outside implementation.
+- The sweeps are really reverse Cuthill-McKee and Sloan's. They're compared with plain versions on generated graphs.
+- Which pair is chosen in each piece, and the order of the pieces. That's compared with a plain version too, and the search's rules have small examples.
+- Each of a pair's nodes is as far from the other as any node is, and the way that the links are listed makes no difference. Those two are tested on the graphs of up to 24 nodes.
+- Reverse Cuthill-McKee wins a tie with Sloan's.
+- On eight shapes of a million nodes, the bandwidth, the profile and the wavefront stay within limits, and equal a recount (test/large.stet).
