@@ -56,10 +56,10 @@ pub fn reorder(graph: Graph, goal: Measure) -> Best {
   claim achieved < result.comparison.incoming.get(goal) or result.ordering.is_identity()
 
   adjacency = Adjacency(graph)
-  pieces = find_pieces(adjacency)
+  split = find_pieces(adjacency)
   incoming = Ordering.identity(graph.node_count)
-  by_cuthill_mckee = to_ordering(cuthill_mckee.sweep(pieces))
-  by_sloan = to_ordering(sloan_sweep.sweep(adjacency, pieces))
+  by_cuthill_mckee = to_ordering(cuthill_mckee.sweep(split.pieces))
+  by_sloan = to_ordering(sloan_sweep.sweep(split))
   compared = Comparison {
     incoming: measure(graph, incoming),
     reverse_cuthill_mckee: measure(graph, by_cuthill_mckee),
@@ -94,7 +94,7 @@ pub fn distant_pairs(graph: Graph) -> List<(Int, Int)> {
   claim terminates
   claim never panics
 
-  find_pieces(Adjacency(graph)).map(piece => (piece.start, piece.end()))
+  find_pieces(Adjacency(graph)).pieces.map(piece => (piece.start, piece.end()))
 }
 
 // The reverse Cuthill-McKee ordering, which tends to have the smaller bandwidth. It may be worse
@@ -104,7 +104,7 @@ pub fn reverse_cuthill_mckee(graph: Graph) -> Ordering {
   claim terminates
   claim never panics
 
-  to_ordering(cuthill_mckee.sweep(find_pieces(Adjacency(graph))))
+  to_ordering(cuthill_mckee.sweep(find_pieces(Adjacency(graph)).pieces))
 }
 
 // Sloan's ordering, which tends to have the smaller profile and wavefront. It may be worse than the
@@ -114,8 +114,7 @@ pub fn sloan(graph: Graph) -> Ordering {
   claim terminates
   claim never panics
 
-  adjacency = Adjacency(graph)
-  to_ordering(sloan_sweep.sweep(adjacency, find_pieces(adjacency)))
+  to_ordering(sloan_sweep.sweep(find_pieces(Adjacency(graph))))
 }
 
 // Each sweep is proved to place every node once, so its list is never refused.

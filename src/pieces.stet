@@ -4,8 +4,8 @@
 // go to a node that's as far away as possible, and repeat for as long as the distance grows.
 import ./adjacency { Adjacency }
 import ./connected {
-  are_different_nodes, adding_a_piece, pieces_that_meet_are_the_same, has_each_node_once,
-  has_neighbors_of, is_closed, is_connected, is_piece, there_are_no_more_than_all,
+  adding_a_piece, are_different_nodes, has_each_node_once, has_neighbors_of, is_closed,
+  is_connected, is_piece, pieces_that_meet_are_the_same, there_are_no_more_than_all,
 }
 import ./runs { cuts_up }
 
@@ -18,11 +18,11 @@ pub spec fn Piece.is_in(self, adjacency: Adjacency) -> Bool {
   is_piece(adjacency, @from_end.nodes) and @from_end.nodes.has(@start)
 }
 
-// Each node of the graph is in exactly one of the pieces.
-pub spec fn are_all_pieces(adjacency: Adjacency, pieces: [Piece]) -> Bool {
-  (every piece in pieces { piece.is_in(adjacency) })
-    and has_each_node_once(nodes_of(pieces), adjacency.node_count())
-}
+// Each node of the graph is in exactly one of the pieces. The sweeps rely on that, and it's stated
+// here because every importer would have to prove a `proved require` on a `pub` function again.
+pub type SplitGraph { pub readonly adjacency: read Adjacency, pub readonly pieces: List<Piece> }
+  claim every piece in @pieces { piece.is_in(@adjacency) }
+  claim has_each_node_once(nodes_of(@pieces), @adjacency.node_count())
 
 pub spec fn nodes_of(pieces: [Piece]) -> [Int] { pieces.flat_map(piece => piece.from_end.nodes) }
 
@@ -52,8 +52,8 @@ fn Levels.width(self) -> Int {
 const far_nodes_to_try = 5
 
 // The pieces are in the order of their lowest nodes.
-pub fn find_pieces(adjacency: Adjacency) -> List<Piece> {
-  claim are_all_pieces(adjacency, result)
+pub fn find_pieces(adjacency: Adjacency) -> SplitGraph {
+  claim result.adjacency == adjacency
 
   node_count = adjacency.node_count()
   var searcher = Searcher { adjacency, is_seen: List.filled(node_count, false) }
@@ -86,7 +86,7 @@ pub fn find_pieces(adjacency: Adjacency) -> List<Piece> {
   }
 
   proof there_are_no_more_than_all(nodes_of(pieces), node_count)
-  pieces
+  SplitGraph { adjacency, pieces }
 }
 
 // `is_seen` is all false between searches. They share it so that each takes time in proportion to

@@ -10,16 +10,17 @@ import ./connected {
   adding_a_piece, are_different_nodes, has_all_or_none, has_each_node_once, is_closed,
   there_are_no_more_than_all,
 }
-import ./pieces { Piece, are_all_pieces, nodes_of }
+import ./pieces { Piece, SplitGraph, nodes_of }
 
 // These are the weights that Sloan recommends.
 const distance_weight = 1
 const growth_weight = 2
 
-pub fn sweep(adjacency: Adjacency, pieces: [Piece]) -> List<Int> {
-  proved require are_all_pieces(adjacency, pieces)
-  claim has_each_node_once(result, adjacency.node_count())
+pub fn sweep(split: SplitGraph) -> List<Int> {
+  claim has_each_node_once(result, split.adjacency.node_count())
 
+  adjacency = split.adjacency
+  pieces = split.pieces
   states = List.filled(adjacency.node_count(), State {})
   var sweeper = Sweeper { adjacency, states }
   for count, piece in pieces {
