@@ -55,6 +55,9 @@ const far_nodes_to_try = 5
 pub fn find_pieces(adjacency: Adjacency) -> SplitGraph {
   claim result.adjacency == adjacency
 
+  // The number of searches grows with the number of pieces, and not with their sizes.
+  claim Searcher.levels_from.calls.size <= 111 * result.pieces.size
+
   node_count = adjacency.node_count()
   var searcher = Searcher { adjacency, is_seen: List.filled(node_count, false) }
   var has_piece = List.filled(node_count, false), pieces = List<Piece>()
@@ -99,6 +102,9 @@ fn Searcher.find_ends(edit self, first_try: Int) -> Piece {
   claim @adjacency == old @adjacency
   claim result.is_in(@adjacency) and result.from_end.nodes.has(first_try)
 
+  // However large the piece is, and whatever its shape, it's only searched so many times.
+  claim Searcher.levels_from.calls.size <= 110
+
   var near = @levels_from(first_try)
   loop {
     // The search stays in one piece, and its levels can't get deeper than there are nodes.
@@ -125,6 +131,7 @@ fn Searcher.best_from_far_side(edit self, near: Levels) -> Levels {
   proved require is_piece(@adjacency, near.nodes)
   claim @adjacency == old @adjacency
   claim is_piece(@adjacency, result.nodes) and near.nodes.has(result.root())
+  claim Searcher.levels_from.calls.size <= far_nodes_to_try
 
   var roots = near.at(near.depth()).sorted_by(node => @adjacency.rank(node))
   roots.dedup_by(node => @adjacency.degree(node))
