@@ -56,6 +56,7 @@ The proofs assume that memory doesn't run out, and that Stet's standard library 
 - `arrange`, `arrange_matrix` and `renumbered` move each item to its node's position. `restore` and the inverse bring back the original list, and the inverse brings back the original graph.
 - Every measure that's reported equals a direct recount from the links that you gave (src/recount.stet).
 - `reorder` returns one of its three candidates, and none of them is better on your measure. Unless it's strictly better than the incoming order, it leaves every node where it was.
+- Finding a piece's pair takes at most 110 breadth-first searches, whatever its size or shape.
 - `Graph` and `Ordering` refuse exactly the input that the table says they do.
 
 The helpers for lists and tables are proved just for items that are Ints. No proof says that a sweep's order is a good one, or how long a call takes.
@@ -67,6 +68,6 @@ The helpers for lists and tables are proved just for items that are Ints. No pro
 The generated graphs have up to 24 nodes with any links, or up to 200 in six shapes. The slow, plain versions are in tests/model.tests, and haven't been compared with an outside implementation.
 - The sweeps are really reverse Cuthill-McKee and Sloan's. They're compared with plain versions on generated graphs.
 - Which pair is chosen in each piece, and the order of the pieces. That's compared with a plain version too, and the search's rules have small examples.
-- Each of a pair's nodes is as far from the other as any node is, and the way that the links are listed makes no difference. Those two are tested on the graphs of up to 24 nodes.
+- Each of a pair's nodes is as far from the other as any node is, and the way that the links are listed makes no difference. Those two are tested on the graphs of up to 24 nodes. In the rare piece where the search stops at its limit of 20 moves, only one of the pair is the farthest from the other.
 - Reverse Cuthill-McKee wins a tie with Sloan's.
 - On eight shapes of a million nodes, the bandwidth, the profile and the wavefront stay within limits, and equal a recount (test/large.stet).

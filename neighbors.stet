@@ -89,7 +89,8 @@ pub fn measure(graph: Graph, ordering: Ordering) -> Measures {
 
 // Returns the start and the end of the sweeps in each connected piece, in the order of the pieces'
 // lowest nodes. Each of the two is as far from the other as any node is, though another pair may be
-// farther apart.
+// farther apart. In the rare piece where the search hasn't settled after 20 moves, that holds for
+// just one of the two.
 pub fn distant_pairs(graph: Graph) -> List<(Int, Int)> {
   claim terminates
   claim never panics

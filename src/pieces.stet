@@ -1,7 +1,7 @@
 // Splits a graph into its connected pieces, and finds a pair of distant nodes in each.
 //
 // The pair comes from the search of Gibbs, Poole and Stockmeyer, as George and Liu simplified it:
-// go to a node that's as far away as possible, and repeat for as long as the distance grows.
+// go to a node that's as far away as possible, and repeat while the distance grows, up to a limit.
 import ./adjacency { Adjacency }
 import ./connected {
   adding_a_piece, are_different_nodes, has_each_node_once, has_neighbors_of, is_closed,
@@ -10,6 +10,7 @@ import ./connected {
 import ./runs { cuts_up }
 
 // No node of the piece is farther from `start` than its end is, nor from its end than `start` is.
+// If the search ran out of moves, only one of those holds.
 pub data Piece { start: Int, from_end: Levels }
 
 pub fn Piece.end(self) -> Int { @from_end.root() }
@@ -50,6 +51,10 @@ fn Levels.width(self) -> Int {
 // Each far node that's tried costs a search of its piece, and nearly every node of a star is far.
 // Reid and Scott's MC60 also stops at five.
 const far_nodes_to_try = 5
+
+// The search nearly always settles within a few moves. But on some graphs it could gain a little
+// on each of a thousand, and every move costs more searches of the whole piece.
+const max_moves = 20
 
 // The pieces are in the order of their lowest nodes.
 pub fn find_pieces(adjacency: Adjacency) -> SplitGraph {
@@ -106,23 +111,24 @@ fn Searcher.find_ends(edit self, first_try: Int) -> Piece {
   claim Searcher.levels_from.calls.size <= 110
 
   var near = @levels_from(first_try)
-  loop {
-    // The search stays in one piece, and its levels can't get deeper than there are nodes.
+  var far = @best_from_far_side(near)
+  proof pieces_that_meet_are_the_same(@adjacency, far.nodes, near.nodes, far.root())
+  for moves in 0..max_moves {
+    // The search stays in one piece.
     invariant is_piece(@adjacency, near.nodes) and near.nodes.has(first_try)
-    decreases @adjacency.node_count() - near.depth()
+    invariant is_piece(@adjacency, far.nodes) and far.nodes.has(first_try)
+    invariant near.nodes.has(far.root()) and far.nodes.has(near.root())
+    invariant Searcher.levels_from.calls.size <= 1 + far_nodes_to_try * (moves + 1)
 
+    if far.depth() <= near.depth() { break }
+    near = far
     far = @best_from_far_side(near)
     proof pieces_that_meet_are_the_same(@adjacency, far.nodes, near.nodes, far.root())
-    proof there_are_no_more_than_all(far.nodes, @adjacency.node_count())
-    if far.depth() > near.depth() {
-      near = far
-      continue
-    }
-
-    // Both sweeps steer by the levels around the end, so the narrower ones make the better end.
-    if near.width() < far.width() { return Piece { start: far.root(), from_end: near } }
-    return Piece { start: near.root(), from_end: far }
   }
+
+  // Both sweeps steer by the levels around the end, so the narrower ones make the better end.
+  if near.width() < far.width() { return Piece { start: far.root(), from_end: near } }
+  Piece { start: near.root(), from_end: far }
 }
 
 // Searches from a few nodes of the last level, no two with the same degree. It returns the deepest

@@ -1,6 +1,7 @@
 import ../neighbors { Graph, Link, distant_pairs }
 import ./model
 import ./samples { Sketch }
+import ./tailed_ring { ring_with_growing_tails }
 
 fn ring(nodes: [Int]) -> List<Link> {
   List.filled_by(nodes.size, index => (nodes[index], nodes[(index + 1) % nodes.size]))
@@ -39,10 +40,21 @@ test "the end is the node whose levels are narrower" {
   expect distant_pairs(tree) == [(5, 0)]
 }
 
-test "the search moves on for as long as the distance grows" {
+test "the search moves on again if the distance grows again" {
   // Two rings of four and six nodes share node 0. The search goes from 1 to 4, 7 and 6.
   rings = Graph(9, ring([0, 2, 7, 8]) + ring([0, 1, 5, 6, 4, 3]))
   expect distant_pairs(rings) == [(7, 6)]
+}
+
+test "the search stops after 20 moves" {
+  // It begins at the first tail's tip, and each move takes it to the next tail's.
+  tail_count = each(21, 22, 23, 30)
+  graph = ring_with_growing_tails(tail_count)
+  tips = model.all_nodes(graph).filter(node => model.degree(graph, node) == 1)
+  last = min(tail_count, 22) - 1
+  expect distant_pairs(graph).map(((a, b)) => (min(a, b), max(a, b)))
+    == [(tips[last - 1], tips[last])]
+  expect distant_pairs(graph) == model.distant_pairs(graph)
 }
 
 test "a far node with deeper levels beats one with narrower levels" {

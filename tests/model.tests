@@ -77,6 +77,7 @@ fn view_from(graph: Graph, root: Int) -> View {
 // Finds the start and the end for the nodes of one piece, by the rules in NOTES.md.
 fn distant_pair(graph: Graph, piece: [Int]) -> (Int, Int) {
   var near = view_from(graph, piece.sorted_by(node => (degree(graph, node), node))[0])
+  var moves = 0
   loop {
     degrees = Set.of(near.farthest.map(node => degree(graph, node))).keys().sorted()
     tried = degrees.first_items(5).map(wanted => {
@@ -85,11 +86,12 @@ fn distant_pair(graph: Graph, piece: [Int]) -> (Int, Int) {
 
     deepest = tried.filter(view => tried.all(other => other.depth <= view.depth))
     far = deepest.filter(view => deepest.all(other => other.width >= view.width))[0]
-    if far.depth == near.depth {
+    if far.depth == near.depth or moves == 20 {
       return if far.width <= near.width { (near.root, far.root) } else { (far.root, near.root) }
     }
 
     near = far
+    moves += 1
   }
 }
 
