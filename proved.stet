@@ -1,6 +1,6 @@
 // Laws that take more than one call to state. This file is only here for its proofs, and the
 // package's users can't import it.
-import ./neighbors { Graph, Measure, Ordering, reorder }
+import ./neighbors { Graph, Measure, Measures, Ordering, reorder }
 
 pub proof fn has_each_node_exactly_once(ordering: Ordering, node: Int) {
   claim ordering.nodes.count_of(node) == if 0 <= node < ordering.size() { 1 } else { 0 }
@@ -20,13 +20,25 @@ pub proof fn inverse_restores_the_graph(graph: Graph, ordering: Ordering) {
   claim graph.renumbered(ordering).renumbered(ordering.inverse()) == graph
 }
 
-// This names the fields, so that it doesn't rely on `Measures.get` as the code does.
-pub proof fn is_never_worse_than_the_incoming_order(graph: Graph, goal: Measure) {
+// This is written without `Measures.get`, so that a slip there can't change the claims too.
+spec fn beats(a: Measures, b: Measures, goal: Measure) -> Bool {
+  match goal {
+    :bandwidth => a.bandwidth < b.bandwidth
+    :profile => a.profile < b.profile
+    :wavefront => a.wavefront < b.wavefront
+  }
+}
+
+pub proof fn no_candidate_beats_the_result(graph: Graph, goal: Measure) {
   claim if reorder(graph, goal) returns best {
-    match goal {
-      :bandwidth => best.measures.bandwidth <= best.comparison.incoming.bandwidth
-      :profile => best.measures.profile <= best.comparison.incoming.profile
-      :wavefront => best.measures.wavefront <= best.comparison.incoming.wavefront
-    }
+    not beats(best.comparison.incoming, best.measures, goal)
+      and not beats(best.comparison.reverse_cuthill_mckee, best.measures, goal)
+      and not beats(best.comparison.sloan, best.measures, goal)
+  }
+}
+
+pub proof fn nothing_moves_unless_that_helps(graph: Graph, goal: Measure) {
+  claim if reorder(graph, goal) returns best {
+    beats(best.measures, best.comparison.incoming, goal) or best.ordering.is_identity()
   }
 }
