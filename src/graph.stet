@@ -26,6 +26,7 @@ pub fn Graph.new(node_count: Size, take links: List<Link>) -> Graph fails NoSuch
     result.node_count == node_count and result.links == old links
   }
 
+  claim terminates
   claim never panics
 
   for link_index, (a, b) in links {
@@ -45,6 +46,7 @@ pub fn Graph.renumbered(self, ordering: Ordering) -> Graph {
     result.links[index] == (ordering.positions[link.0], ordering.positions[link.1])
   }
 
+  claim terminates
   claim never panics
 
   links = @links.map(((a, b)) => (ordering.positions[a], ordering.positions[b]))

@@ -31,6 +31,7 @@ const unplaced = -1
 pub fn Ordering.new(take nodes: List<Int>) -> Ordering fails OrderingError {
   claim succeeds == lists_each_node_once(old nodes)
   claim if succeeds { result.nodes == old nodes }
+  claim terminates
   claim never panics
 
   var positions = List.filled(nodes.size, unplaced)
@@ -47,6 +48,7 @@ pub fn Ordering.new(take nodes: List<Int>) -> Ordering fails OrderingError {
 // The ordering that leaves each node where it is.
 pub fn Ordering.identity(size: Size) -> Ordering {
   claim result.nodes.size == size and result.is_identity()
+  claim terminates
   claim never panics
 
   nodes = List.filled_by(size, node => node)
@@ -58,6 +60,7 @@ pub fn Ordering.size(self) -> Size { @nodes.size }
 // The ordering that moves each node back to where it came from.
 pub fn Ordering.inverse(self) -> Ordering {
   claim result.nodes == @positions and result.positions == @nodes
+  claim terminates
   claim never panics
 
   Ordering { nodes: @positions, positions: @nodes }
@@ -68,6 +71,7 @@ pub fn Ordering.arrange<T: Copy>(self, items: [T]) -> List<T> {
   require items.size == @size()
   claim result.size == items.size
   claim every node, position in @positions { identical(result[position], items[node]) }
+  claim terminates
   claim never panics
 
   @nodes.map(node => items[node])
@@ -78,6 +82,7 @@ pub fn Ordering.restore<T: Copy>(self, items: [T]) -> List<T> {
   require items.size == @size()
   claim result.size == items.size
   claim every node, position in @positions { identical(result[node], items[position]) }
+  claim terminates
   claim never panics
 
   @positions.map(position => items[position])
@@ -91,6 +96,7 @@ pub fn Ordering.arrange_matrix<T: Copy>(self, rows: [List<T>]) -> List<List<T>> 
     every j, cell in row { identical(cell, rows[@nodes[i]][@nodes[j]]) }
   }
 
+  claim terminates
   claim never panics
 
   @nodes.map(node => @arrange(rows[node]))
