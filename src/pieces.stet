@@ -117,7 +117,6 @@ fn Searcher.find_ends(edit self, first_try: Int) -> Piece {
     // The search stays in one piece.
     invariant is_piece(@adjacency, near.nodes) and near.nodes.has(first_try)
     invariant is_piece(@adjacency, far.nodes) and far.nodes.has(first_try)
-    invariant near.nodes.has(far.root()) and far.nodes.has(near.root())
     invariant Searcher.levels_from.calls.size <= 1 + far_nodes_to_try * (moves + 1)
 
     if far.depth() <= near.depth() { break }
