@@ -4,7 +4,8 @@
 - **What is "the incoming order"?** It's taken to be the numbers that the graph came with: 0, 1, 2 and so on.
 - **When is a node "open"?** From the step at which it or its first neighbor is placed, through the step at which it's placed itself. That's the usual wavefront, so a lone node counts as 1. Some tools leave out the node that's being placed.
 - **Does "backward reach" count the node itself?** Not here, so a graph with no links has a profile of 0. Some tools add 1 for each node.
-- **Is the best ordering chosen for each piece, or for the whole graph?** For the whole graph, so one method numbers all of the pieces.
+- **Is the best ordering chosen for each piece, or for the whole graph?** For the whole graph, so one method numbers all of the pieces. That can spoil a piece that was already good: a star of 101 nodes with its hub in the middle, beside a scrambled path, gets a bandwidth of 99, where choosing for each piece would give 50.
+- **Must a sweep begin and finish exactly at its pair?** Not here: as in the textbooks, each sweep is fixed at just one of the two (see below). Fixing both would make it a different method.
 - **How long may the search for a pair go on?** It stops after 20 moves, so that no shape of graph can make it slow. Meshes and random graphs have needed 9 at most. A ring with tails of growing lengths can use a move for each tail. At a million nodes, the limit saves it about a minute, but its bandwidth was up to 31% wider.
 
 ## Rules that must always hold
@@ -14,7 +15,8 @@
 4. If nothing beats my order, I get it back unchanged, even on a tie.
 5. Each measure that's reported is what I'd get by counting it myself from my links.
 6. A link to a node that doesn't exist is refused, and never dropped silently.
-7. Every graph gets an answer: no call hangs or panics, unless I give it sizes that don't match, or a profile is too large for an Int.
+7. Every graph gets an answer: no call hangs or panics, unless I give it a size or an index that isn't valid, or a profile is too large for an Int.
+8. No shape of graph makes the search slow: each piece is only searched a fixed number of times.
 
 ## Other rules
 - If the two sweeps tie, and both beat the incoming order, reverse Cuthill-McKee wins. The other measures never break a tie.

@@ -44,15 +44,15 @@ Smaller is better for each.
 | `ordering.inverse()` | Returns the ordering that undoes this one. |
 | `Ordering(nodes)`, `Ordering.identity(size)` | Make an ordering of your own. The first fails with `OrderingError` if a node is repeated or out of range. |
 
-A call panics if it's given an ordering whose size isn't that of the list or the graph.
+A call panics if it's given an ordering whose size isn't that of the list or the graph, a negative size, or an index that's out of range.
 
 Both sweeps are heuristics, so an even better ordering may exist. On one core, `reorder` took about 1.5 seconds for a scrambled square mesh of a million nodes, and 7 seconds for a million nodes with three million random links.
 
 ## What's proved
 The proofs assume that memory doesn't run out, and that Stet's standard library does what it claims.
-- Every call in the table finishes without a panic, if its sizes match. The one exception is that `reorder` and `measure` panic if a profile is too large for an Int, which can't happen with 3 billion nodes or fewer.
+- Every call in the table finishes without a panic, if its sizes and indexes are valid. The one exception is that `reorder` and `measure` panic if a profile is too large for an Int, which can't happen with 3 billion nodes or fewer.
 - An ordering has each node exactly once. Both sweeps always place every node of the graph, and none twice.
-- The sweeps work from the links that you gave, with none lost or made up, apart from loops. They split the graph into its connected pieces, with each node in exactly one.
+- The lists of neighbors that the sweeps use have the links that you gave, with none lost or made up, apart from loops. The pieces that they use are the graph's connected pieces, with each node in exactly one.
 - `arrange`, `arrange_matrix` and `renumbered` move each item to its node's position. `restore` and the inverse bring back the original list, and the inverse brings back the original graph.
 - Every measure that's reported equals a direct recount from the links that you gave (src/recount.stet).
 - `reorder` returns one of its three candidates, and none of them is better on your measure. Unless it's strictly better than the incoming order, it leaves every node where it was.
@@ -67,7 +67,8 @@ The helpers for lists and tables are proved just for items that are Ints. No pro
 ## What's only tested
 The generated graphs have up to 24 nodes with any links, or up to 200 in six shapes. The slow, plain versions are in tests/model.tests, and haven't been compared with an outside implementation.
 - The sweeps are really reverse Cuthill-McKee and Sloan's. They're compared with plain versions on generated graphs.
-- Which pair is chosen in each piece, and the order of the pieces. That's compared with a plain version too, and the search's rules have small examples.
+- Which pair is chosen in each piece, the order of the pieces, and that a sweep keeps each piece together. That's compared with a plain version too, and the search's rules have small examples.
 - Each of a pair's nodes is as far from the other as any node is, and the way that the links are listed makes no difference. Those two are tested on the graphs of up to 24 nodes. In the rare piece where the search stops at its limit of 20 moves, only one of the pair is the farthest from the other.
 - Reverse Cuthill-McKee wins a tie with Sloan's.
 - On eight shapes of a million nodes, the bandwidth, the profile and the wavefront stay within limits, and equal a recount (test/large.stet).
+- A graph that could keep the search for a pair going isn't much slower than one that can't (test/long_search.stet).
