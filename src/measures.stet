@@ -1,4 +1,5 @@
 // Measures how close together an ordering keeps linked nodes. Smaller is better for each measure.
+import ./adjacency { Adjacency }
 import ./graph { Graph, Link, stay_inside }
 import ./ordering { Ordering }
 import ./recount { at, is_recount, open_count, reach }
@@ -33,6 +34,30 @@ pub fn measure(graph: Graph, ordering: Ordering) -> Measures {
     open_count(graph.links, positions, step) == runs_at(positions, reaches, positions.size, step)
   }
 
+  from_reaches(positions, reaches)
+}
+
+// Measures the nodes at the positions from..to as a graph of their own, in time proportional to
+// just those nodes and their links.
+pub fn measure_alone(adjacency: Adjacency, ordering: Ordering, from: Int, to: Int) -> Measures {
+  require ordering.size() == adjacency.node_count(), 0 <= from <= to <= ordering.size()
+
+  reaches = List.filled_by(to - from, index => reach_after(adjacency, ordering, from, from + index))
+  from_reaches(List.filled_by(to - from, index => index), reaches)
+}
+
+// How far back the node at this position reaches, if the nodes before `from` are left out.
+fn reach_after(adjacency: Adjacency, ordering: Ordering, from: Int, position: Int) -> Int {
+  var earliest = position
+  for neighbor in adjacency.neighbors(ordering.nodes[position]) {
+    other = ordering.positions[neighbor]
+    if other >= from { earliest = min(earliest, other) }
+  }
+
+  position - earliest
+}
+
+fn from_reaches(positions: [Int], reaches: [Int]) -> Measures {
   Measures {
     bandwidth: reaches.max() else 0,
     profile: total_reach(reaches),

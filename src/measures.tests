@@ -25,3 +25,24 @@ test "the measures equal a recount on the adjacency chart" (sketch: Sketch, seed
   expect measure(graph, ordering) == model.recount(graph, ordering.nodes)
   expect measure(graph, ordering) == as_given(graph.renumbered(ordering))
 }
+
+test "nodes that are measured alone lose their links to the others" {
+  adjacency = Adjacency(samples.star(4))
+  expect measure_alone(adjacency, Ordering.identity(5), 0, 3)
+    == Measures { bandwidth: 2, profile: 3, wavefront: 3 }
+  expect measure_alone(adjacency, Ordering.identity(5), 1, 5)
+    == Measures { bandwidth: 0, profile: 0, wavefront: 1 }
+}
+
+test "measuring nodes alone equals a recount on their own chart" (
+  sketch: Sketch,
+  seed: u64,
+  cuts: (u8, u8),
+) {
+  graph = sketch.graph()
+  ordering = samples.shuffled(graph.node_count, seed)
+  to = Int(cuts.1) % (graph.node_count + 1)
+  from = Int(cuts.0) % (to + 1)
+  expect measure_alone(Adjacency(graph), ordering, from, to)
+    == model.recount(graph, ordering.nodes[from..to])
+}
