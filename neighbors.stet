@@ -8,7 +8,8 @@ import ./src/cuthill_mckee
 import ./src/graph
 import ./src/measures
 import ./src/ordering { lists_each_node_once }
-import ./src/pieces { find_pieces }
+import ./src/piece_by_piece
+import ./src/pieces { SplitGraph, find_pieces }
 import ./src/recount { is_recount }
 import ./src/sloan as sloan_sweep
 
@@ -25,8 +26,9 @@ pub type Comparison = comparison.Comparison
 // The best ordering, where it came from and what it achieves, beside what the others do.
 pub data Best { ordering: Ordering, method: Method, measures: Measures, comparison: Comparison }
 
-// Tries both sweeps, and returns the ordering that does best on the goal. If neither beats the
-// numbering that the graph came with, the ordering leaves each node where it is.
+// Tries both sweeps, and then lets each connected piece choose among those and its own order. It
+// returns the ordering that does best on the goal. If none beats the numbering that the graph came
+// with, the ordering leaves each node where it is.
 pub fn reorder(graph: Graph, goal: Measure) -> Best {
   spec unchanged = Ordering.identity(graph.node_count)
   spec achieved = result.measures.get(goal)
@@ -36,23 +38,26 @@ pub fn reorder(graph: Graph, goal: Measure) -> Best {
   claim never panics except [measures.profile_overflows]
   claim before measures.profile_overflows() { graph.node_count > 3_000_000_000 }
 
-  // The ordering is one of the three candidates, and all that's reported is a true count.
+  // The ordering is one of the four candidates, and all that's reported is a true count.
   claim result.ordering.size() == graph.node_count
   claim result.ordering == match result.method {
     :incoming => unchanged
     :reverse_cuthill_mckee => reverse_cuthill_mckee(graph)
     :sloan => sloan(graph)
+    :piece_by_piece => by_pieces_of(graph, goal)
   }
 
   claim is_recount(result.measures, graph.links, result.ordering.positions)
   claim result.comparison.incoming == measure(graph, unchanged)
   claim result.comparison.reverse_cuthill_mckee == measure(graph, reverse_cuthill_mckee(graph))
   claim result.comparison.sloan == measure(graph, sloan(graph))
+  claim result.comparison.piece_by_piece == measure(graph, by_pieces_of(graph, goal))
 
   // No candidate does better, and nothing moves unless that helps.
   claim achieved <= result.comparison.incoming.get(goal)
   claim achieved <= result.comparison.reverse_cuthill_mckee.get(goal)
   claim achieved <= result.comparison.sloan.get(goal)
+  claim achieved <= result.comparison.piece_by_piece.get(goal)
   claim achieved < result.comparison.incoming.get(goal) or result.ordering.is_identity()
 
   adjacency = Adjacency(graph)
@@ -60,10 +65,12 @@ pub fn reorder(graph: Graph, goal: Measure) -> Best {
   incoming = Ordering.identity(graph.node_count)
   by_cuthill_mckee = to_ordering(cuthill_mckee.sweep(split.pieces))
   by_sloan = to_ordering(sloan_sweep.sweep(split))
+  by_pieces = choose_by_piece(split, by_cuthill_mckee, by_sloan, goal)
   compared = Comparison {
     incoming: measure(graph, incoming),
     reverse_cuthill_mckee: measure(graph, by_cuthill_mckee),
     sloan: measure(graph, by_sloan),
+    piece_by_piece: measure(graph, by_pieces),
   }
 
   method = compared.winner(goal)
@@ -71,6 +78,7 @@ pub fn reorder(graph: Graph, goal: Measure) -> Best {
     :incoming => incoming
     :reverse_cuthill_mckee => by_cuthill_mckee
     :sloan => by_sloan
+    :piece_by_piece => by_pieces
   }
 
   Best { ordering: best, method, measures: compared.get(method), comparison: compared }
@@ -116,6 +124,22 @@ pub fn sloan(graph: Graph) -> Ordering {
   claim never panics
 
   to_ordering(sloan_sweep.sweep(find_pieces(Adjacency(graph))))
+}
+
+// A tie goes to a piece's own order, and after that to reverse Cuthill-McKee.
+fn choose_by_piece(
+  split: SplitGraph,
+  by_cuthill_mckee: Ordering,
+  by_sloan: Ordering,
+  goal: Measure,
+) -> Ordering {
+  own = to_ordering(piece_by_piece.own_orders(split.pieces))
+  to_ordering(piece_by_piece.choose(split, [own, by_cuthill_mckee, by_sloan], goal))
+}
+
+// The piece-by-piece candidate, whether or not it wins, for the claims and the tests to name.
+fn by_pieces_of(graph: Graph, goal: Measure) -> Ordering {
+  choose_by_piece(find_pieces(Adjacency(graph)), reverse_cuthill_mckee(graph), sloan(graph), goal)
 }
 
 // Each sweep is proved to place every node once, so its list is never refused.

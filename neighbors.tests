@@ -40,7 +40,8 @@ test "the best ordering keeps the rules, by a recount" (sketch: Sketch, goal: Me
   expect best.ordering.inverse().arrange(best.ordering.nodes) == unchanged
   expect best.measures == model.recount(graph, best.ordering.nodes)
 
-  counts = [unchanged, reverse_cuthill_mckee(graph).nodes, sloan(graph).nodes].map(
+  by_pieces = model.piece_by_piece(graph, goal)
+  counts = [unchanged, reverse_cuthill_mckee(graph).nodes, sloan(graph).nodes, by_pieces].map(
     nodes => model.recount(graph, nodes)
   )
   expect Method.all.map(method => best.comparison.get(method)) == counts

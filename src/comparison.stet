@@ -2,21 +2,28 @@
 import ./measures { Measure, Measures }
 
 // Where an ordering came from. `incoming` is the numbering that the graph already had.
-pub type Method = incoming | reverse_cuthill_mckee | sloan
+pub type Method = incoming | reverse_cuthill_mckee | sloan | piece_by_piece
 
 // What each method achieves on one graph.
-pub data Comparison { incoming: Measures, reverse_cuthill_mckee: Measures, sloan: Measures }
+pub data Comparison {
+  incoming: Measures,
+  reverse_cuthill_mckee: Measures,
+  sloan: Measures,
+  // Unlike the others, these depend on the goal, since it decides which order each piece takes.
+  piece_by_piece: Measures,
+}
 
 pub fn Comparison.get(self, method: Method) -> Measures {
   match method {
     :incoming => @incoming
     :reverse_cuthill_mckee => @reverse_cuthill_mckee
     :sloan => @sloan
+    :piece_by_piece => @piece_by_piece
   }
 }
 
-// The method that does best on a measure. A tie goes to the incoming order, and after that to
-// reverse Cuthill-McKee.
+// The method that does best on a measure. A tie goes to the incoming order, then to reverse
+// Cuthill-McKee, and then to Sloan.
 pub fn Comparison.winner(self, goal: Measure) -> Method {
   claim every method: Method { @get(result).get(goal) <= @get(method).get(goal) }
   claim result is :incoming or @get(result).get(goal) < @incoming.get(goal)

@@ -25,9 +25,14 @@ test "the best ordering is the first that a recount finds smallest" (
   goal: Measure,
 ) {
   graph = recipe.graph()
-  candidates = [model.all_nodes(graph), reverse_cuthill_mckee(graph).nodes, sloan(graph).nodes]
+  candidates = [
+    model.all_nodes(graph),
+    reverse_cuthill_mckee(graph).nodes,
+    sloan(graph).nodes,
+    model.piece_by_piece(graph, goal),
+  ]
   counts = candidates.map(nodes => model.recount(graph, nodes))
-  winner = counts.find_min_by(count => count.get(goal)) else panic("there are three")
+  winner = counts.find_min_by(count => count.get(goal)) else panic("there are four")
 
   best = reorder(graph, goal)
   expect best.ordering.nodes == candidates[winner] and best.measures == counts[winner]

@@ -1,5 +1,5 @@
 // Slow, plain versions, written from the definitions. They call none of the package's functions.
-import ../neighbors { Graph, Measures }
+import ../neighbors { Graph, Measure, Measures }
 
 // The other nodes that a link joins this one to.
 fn linked_to(graph: Graph, node: Int) -> Set<Int> {
@@ -134,4 +134,21 @@ pub fn sloan(graph: Graph, start: Int, end: Int) -> List<Int> {
 
     order.push(next else return order)
   }
+}
+
+// Each piece's own order, its reverse Cuthill-McKee order and its Sloan order.
+pub fn orders_of_each_piece(graph: Graph) -> List<List<List<Int>>> {
+  distant_pairs(graph).map(((start, end)) => {
+    own = distances(graph, start).keys().sorted()
+    [own, reverse_cuthill_mckee(graph, end), sloan(graph, start, end)]
+  })
+}
+
+// A chart of one piece's nodes has nothing of the other pieces, so it counts that piece alone.
+pub fn piece_by_piece(graph: Graph, goal: Measure) -> List<Int> {
+  orders_of_each_piece(graph).flat_map(orders => {
+    counts = orders.map(nodes => recount(graph, nodes).get(goal))
+    if counts[0] <= counts[1] and counts[0] <= counts[2] { return orders[0] }
+    if counts[1] <= counts[2] { orders[1] } else { orders[2] }
+  })
 }
