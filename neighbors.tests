@@ -56,3 +56,39 @@ test "it doesn't matter how the links are listed" (sketch: Sketch, goal: Measure
   relisted = Graph(graph.node_count, samples.shuffled(links.size, seed).arrange(links))
   expect reorder(relisted, goal) == reorder(graph, goal)
 }
+
+test "piece by piece matches a plain version, whether or not it wins" (seed: u64, goal: Measure) {
+  graph = samples.mixed_parts(seed)
+  expected = model.piece_by_piece(graph, goal)
+  expect by_pieces_of(graph, goal).nodes == expected
+
+  best = reorder(graph, goal)
+  expect best.comparison.piece_by_piece == model.recount(graph, expected)
+  others = [best.comparison.incoming, best.comparison.reverse_cuthill_mckee, best.comparison.sloan]
+  wins = others.all(other => best.comparison.piece_by_piece.get(goal) < other.get(goal))
+  expect (best.method == :piece_by_piece) == wins
+  if wins { expect best.ordering.nodes == expected }
+}
+
+test "no piece does worse than in its own order or either sweep's" (seed: u64, goal: Measure) {
+  graph = samples.mixed_parts(seed)
+  chosen = by_pieces_of(graph, goal).nodes
+  for node in 0..graph.node_count {
+    piece = model.distances(graph, node)
+    achieved = model.recount(graph, chosen.filter(other => piece.has(other))).get(goal)
+    for nodes in [model.all_nodes(graph), reverse_cuthill_mckee(graph).nodes, sloan(graph).nodes] {
+      expect achieved <= model.recount(graph, nodes.filter(other => piece.has(other))).get(goal)
+    }
+  }
+}
+
+test "the mixed parts give every method a win" {
+  var winners = Set<Method>()
+  for seed in 0..200 {
+    for goal in Measure.all {
+      winners.add(reorder(samples.mixed_parts(u64(seed)), goal).method)
+    }
+  }
+
+  expect winners == Set.of(Method.all)
+}

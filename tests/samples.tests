@@ -65,3 +65,23 @@ pub fn star(leaves: Size) -> Graph {
 pub fn scrambled(graph: Graph, seed: u64) -> Graph {
   graph.renumbered(shuffled(graph.node_count, seed))
 }
+
+// A Sketch seldom has several pieces that want different orders. This has up to six parts, whose
+// nodes are dealt out at random. Some have a hub in the middle, which suits them better than a
+// sweep does, and the rest have links anywhere.
+pub fn mixed_parts(seed: u64) -> Graph {
+  var rng = random.new(seed), owners = List<Int>(), links = List<Link>()
+  part_count = 1 + rng.below(6)
+  for part in 0..part_count { owners.grow_by(1 + rng.below(14), part) }
+  rng.shuffle(edit owners)
+  for part in 0..part_count {
+    nodes = List.filled_by(owners.size, node => node).filter(node => owners[node] == part)
+    has_hub = rng.below(3) == 0
+    for _ in 0..rng.below(3 * nodes.size) {
+      from = if has_hub { nodes.size / 2 } else { rng.below(nodes.size) }
+      links.push((nodes[from], nodes[rng.below(nodes.size)]))
+    }
+  }
+
+  Graph(owners.size, links)
+}
