@@ -9,8 +9,8 @@ import ./src/graph
 import ./src/measures
 import ./src/ordering { lists_each_node_once }
 import ./src/piece_by_piece
-import ./src/pieces { SplitGraph, find_pieces }
-import ./src/recount { is_recount }
+import ./src/pieces { SplitGraph, find_pieces, keeps_together, run_of }
+import ./src/recount { count_alone, is_recount }
 import ./src/sloan as sloan_sweep
 
 pub type Graph = graph.Graph
@@ -133,13 +133,42 @@ fn choose_by_piece(
   by_sloan: Ordering,
   goal: Measure,
 ) -> Ordering {
-  own = to_ordering(piece_by_piece.own_orders(split.pieces))
-  to_ordering(piece_by_piece.choose(split, [own, by_cuthill_mckee, by_sloan], goal))
+  proved require keeps_together(split.pieces, by_cuthill_mckee.nodes)
+  proved require keeps_together(split.pieces, by_sloan.nodes)
+  claim result.size() == split.adjacency.node_count() and keeps_together(split.pieces, result.nodes)
+  claim does_no_worse(split, result.nodes, piece_by_piece.own_orders(split.pieces), goal)
+  claim does_no_worse(split, result.nodes, by_cuthill_mckee.nodes, goal)
+  claim does_no_worse(split, result.nodes, by_sloan.nodes, goal)
+  claim before measures.profile_overflows() { split.adjacency.node_count() > 3_000_000_000 }
+
+  options = [to_ordering(piece_by_piece.own_orders(split.pieces)), by_cuthill_mckee, by_sloan]
+  nodes = piece_by_piece.choose(split, options, goal)
+  proof piece_by_piece.mixing_runs(split, options, nodes)
+  to_ordering(nodes)
 }
 
 // The piece-by-piece candidate, whether or not it wins, for the claims and the tests to name.
 fn by_pieces_of(graph: Graph, goal: Measure) -> Ordering {
+  spec split = find_pieces(Adjacency(graph))
+
+  // No piece does worse than it would in its own order, or in either sweep's.
+  claim result.size() == graph.node_count and keeps_together(split.pieces, result.nodes)
+  claim does_no_worse(split, result.nodes, piece_by_piece.own_orders(split.pieces), goal)
+  claim does_no_worse(split, result.nodes, reverse_cuthill_mckee(graph).nodes, goal)
+  claim does_no_worse(split, result.nodes, sloan(graph).nodes, goal)
+
+  claim terminates
+  claim never panics except [measures.profile_overflows]
+
   choose_by_piece(find_pieces(Adjacency(graph)), reverse_cuthill_mckee(graph), sloan(graph), goal)
+}
+
+// Whether every piece, counted alone, does at least as well in `order` as it does in `other`.
+spec fn does_no_worse(split: SplitGraph, order: [Int], other: [Int], goal: Measure) -> Bool {
+  every index in 0..split.pieces.size {
+    count_alone(split.adjacency, run_of(split.pieces, index, order), goal)
+      <= count_alone(split.adjacency, run_of(split.pieces, index, other), goal)
+  }
 }
 
 // Each sweep is proved to place every node once, so its list is never refused.

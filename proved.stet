@@ -34,6 +34,7 @@ pub proof fn no_candidate_beats_the_result(graph: Graph, goal: Measure) {
     not beats(best.comparison.incoming, best.measures, goal)
       and not beats(best.comparison.reverse_cuthill_mckee, best.measures, goal)
       and not beats(best.comparison.sloan, best.measures, goal)
+      and not beats(best.comparison.piece_by_piece, best.measures, goal)
   }
 }
 

@@ -27,6 +27,9 @@ pub fn Comparison.get(self, method: Method) -> Measures {
 pub fn Comparison.winner(self, goal: Measure) -> Method {
   claim every method: Method { @get(result).get(goal) <= @get(method).get(goal) }
   claim result is :incoming or @get(result).get(goal) < @incoming.get(goal)
+  claim (result is :piece_by_piece) == every method: Method {
+    method is :piece_by_piece or @piece_by_piece.get(goal) < @get(method).get(goal)
+  }
 
   var best = Method.incoming
   for method in Method.all {

@@ -1,8 +1,12 @@
 // Measures how close together an ordering keeps linked nodes. Smaller is better for each measure.
+part proofs/measures
+
 import ./adjacency { Adjacency }
 import ./graph { Graph, Link, stay_inside }
 import ./ordering { Ordering }
-import ./recount { at, is_recount, open_count, reach }
+import ./recount {
+  a_recount_gives_each_count, at, count_alone, is_recount, links_among, open_count, reach,
+}
 
 pub type Measure = bandwidth | profile | wavefront
 
@@ -26,15 +30,8 @@ pub fn measure(graph: Graph, ordering: Ordering) -> Measures {
   require ordering.size() == graph.node_count
   claim is_recount(result, graph.links, ordering.positions)
 
-  positions = ordering.positions
-  reaches = backward_reaches(graph.links, positions)
-
-  // A node is open exactly from its earliest neighbor's position through its own.
-  prove every step in 0..positions.size {
-    open_count(graph.links, positions, step) == runs_at(positions, reaches, positions.size, step)
-  }
-
-  from_reaches(positions, reaches)
+  reaches = backward_reaches(graph.links, ordering.positions)
+  from_reaches(ordering.positions, reaches, proof_only(graph.links))
 }
 
 // Measures the nodes at the positions from..to as a graph of their own, in time proportional to
@@ -42,14 +39,46 @@ pub fn measure(graph: Graph, ordering: Ordering) -> Measures {
 pub fn measure_alone(adjacency: Adjacency, ordering: Ordering, from: Int, to: Int) -> Measures {
   require ordering.size() == adjacency.node_count(), 0 <= from <= to <= ordering.size()
 
+  spec nodes = ordering.nodes[from..to]
+
+  claim result.bandwidth == count_alone(adjacency, nodes, :bandwidth)
+  claim result.profile == count_alone(adjacency, nodes, :profile)
+  claim result.wavefront == count_alone(adjacency, nodes, :wavefront)
+  claim before profile_overflows() { ordering.size() > 3_000_000_000 }
+
+  positions = List.filled_by(to - from, index => index)
   reaches = List.filled_by(to - from, index => reach_after(adjacency, ordering, from, from + index))
-  from_reaches(List.filled_by(to - from, index => index), reaches)
+  spec links = links_among(adjacency, nodes)
+  prove positions == range_list(0, nodes.size)
+  prove every index, found in reaches { is_reach(adjacency, nodes, index, found) }
+  prove every index, found in reaches { found == reach(links, positions, index) } by {
+    reach_among(adjacency, nodes, index, found)
+  }
+
+  measures = from_reaches(positions, reaches, proof_only(links))
+  proof a_recount_gives_each_count(measures, adjacency, nodes)
+  measures
 }
 
 // How far back the node at this position reaches, if the nodes before `from` are left out.
 fn reach_after(adjacency: Adjacency, ordering: Ordering, from: Int, position: Int) -> Int {
+  proved require ordering.size() == adjacency.node_count()
+    and 0 <= from <= position < ordering.size()
+  claim 0 <= result <= position - from
+  claim result == 0 or adjacency.joins(ordering.nodes[position], ordering.nodes[position - result])
+  claim every earlier in from..position - result {
+    not adjacency.joins(ordering.nodes[position], ordering.nodes[earlier])
+  }
+
+  node = ordering.nodes[position]
   var earliest = position
-  for neighbor in adjacency.neighbors(ordering.nodes[position]) {
+  for count, neighbor in adjacency.neighbors(node) {
+    invariant from <= earliest <= position
+    invariant earliest == position or adjacency.joins(node, ordering.nodes[earliest])
+    invariant every seen in adjacency.neighbors(node)[..count] {
+      not from <= ordering.positions[seen] < earliest
+    }
+
     other = ordering.positions[neighbor]
     if other >= from { earliest = min(earliest, other) }
   }
@@ -57,7 +86,17 @@ fn reach_after(adjacency: Adjacency, ordering: Ordering, from: Int, position: In
   position - earliest
 }
 
-fn from_reaches(positions: [Int], reaches: [Int]) -> Measures {
+fn from_reaches(positions: [Int], reaches: [Int], links: ProofOnly<List<Link>>) -> Measures {
+  proved require reaches.size == positions.size and stay_inside(links, positions.size)
+  proved require every position in positions { 0 <= position < positions.size }
+  proved require every node, found in reaches { found == reach(links, positions, node) }
+  claim is_recount(result, links, positions)
+
+  // A node is open exactly from its earliest neighbor's position through its own.
+  prove every step in 0..positions.size {
+    open_count(links, positions, step) == runs_at(positions, reaches, positions.size, step)
+  }
+
   Measures {
     bandwidth: reaches.max() else 0,
     profile: total_reach(reaches),

@@ -2,6 +2,8 @@
 //
 // The pair comes from the search of Gibbs, Poole and Stockmeyer, as George and Liu simplified it:
 // go to a node that's as far away as possible, and repeat while the distance grows, up to a limit.
+part proofs/pieces
+
 import ./adjacency { Adjacency }
 import ./connected {
   adding_a_piece, are_different_nodes, has_each_node_once, has_neighbors_of, is_closed,
@@ -26,6 +28,25 @@ pub type SplitGraph { pub readonly adjacency: read Adjacency, pub readonly piece
   claim has_each_node_once(nodes_of(@pieces), @adjacency.node_count())
 
 pub spec fn nodes_of(pieces: [Piece]) -> [Int] { pieces.flat_map(piece => piece.from_end.nodes) }
+
+// Whether the order has the pieces one after another, each with only its own nodes in its run.
+pub spec fn keeps_together(pieces: [Piece], order: [Int]) -> Bool {
+  order.size == nodes_of(pieces).size and every index, piece in pieces {
+    every node in run_of(pieces, index, order) { piece.from_end.nodes.has(node) }
+  }
+}
+
+// The part of an order that's set aside for the piece at this index.
+pub spec fn run_of(pieces: [Piece], index: Int, order: [Int]) -> [Int] {
+  to = min(run_start(pieces, index + 1), order.size)
+  order[min(run_start(pieces, index), to)..to]
+}
+
+pub spec fn run_start(pieces: [Piece], index: Int) -> Int {
+  claim result >= 0
+
+  if 0 <= index <= pieces.size { nodes_of(pieces[..index]).size } else { 0 }
+}
 
 // A piece's nodes in breadth-first order. Level d, which has the nodes that are d links from the
 // root, is nodes[starts[d]..starts[d + 1]].

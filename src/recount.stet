@@ -1,12 +1,59 @@
 // The direct recount: each measure's definition, straight from the links and the nodes' positions.
 // The claims are written in terms of these, and they're never compiled.
-import ./graph { Link }
-import ./measures { Measures }
+import ./adjacency { Adjacency }
+import ./graph { Link, has_link, stay_inside }
+import ./measures { Measure, Measures }
 
 pub spec fn is_recount(measures: Measures, links: [Link], positions: [Int]) -> Bool {
   is_longest_span(measures.bandwidth, links, positions)
     and measures.profile == range_list(0, positions.size).sum(node => reach(links, positions, node))
     and is_most_open(measures.wavefront, links, positions)
+}
+
+// One measure of the graph that has just these nodes, in this order.
+pub spec fn count_alone(adjacency: Adjacency, nodes: [Int], goal: Measure) -> Int {
+  opaque
+
+  links = links_among(adjacency, nodes)
+  positions = range_list(0, nodes.size)
+  match goal {
+    :bandwidth => largest(links.map(link => span(link, positions)))
+    :profile => positions.sum(node => reach(links, positions, node))
+    :wavefront => largest(positions.map(step => open_count(links, positions, step)))
+  }
+}
+
+// The links that join two of these nodes, with each node's index in the list as its number.
+pub spec fn links_among(adjacency: Adjacency, nodes: [Int]) -> [Link] {
+  opaque
+
+  claim stay_inside(result, nodes.size)
+  claim every link in result { adjacency.joins(nodes[link.0], nodes[link.1]) }
+  claim every a in 0..nodes.size {
+    every b in 0..nodes.size {
+      if adjacency.joins(nodes[a], nodes[b]) { result.has((a, b)) }
+    }
+  }
+
+  indexes = range_list(0, nodes.size)
+  indexes.flat_map(
+    a => indexes.filter(b => adjacency.joins(at(nodes, a), at(nodes, b))).map(b => (a, b))
+  )
+}
+
+spec fn largest(counts: [Int]) -> Int {
+  claim every count in counts { count <= result }
+  claim result >= 0 and (result == 0 or counts.has(result))
+
+  last = counts.last() else return 0
+  max(largest(counts[..counts.size - 1]), last)
+}
+
+pub proof fn a_recount_gives_each_count(measures: Measures, adjacency: Adjacency, nodes: [Int]) {
+  require is_recount(measures, links_among(adjacency, nodes), range_list(0, nodes.size))
+  claim measures.bandwidth == count_alone(adjacency, nodes, :bandwidth)
+  claim measures.profile == count_alone(adjacency, nodes, :profile)
+  claim measures.wavefront == count_alone(adjacency, nodes, :wavefront)
 }
 
 spec fn is_longest_span(longest: Int, links: [Link], positions: [Int]) -> Bool {

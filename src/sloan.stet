@@ -10,7 +10,7 @@ import ./connected {
   adding_a_piece, are_different_nodes, has_all_or_none, has_each_node_once, is_closed,
   there_are_no_more_than_all,
 }
-import ./pieces { Piece, SplitGraph, nodes_of }
+import ./pieces { Piece, SplitGraph, keeps_together, nodes_of, piece_is_new, adding_a_run }
 
 // These are the weights that Sloan recommends.
 const distance_weight = 1
@@ -18,6 +18,7 @@ const growth_weight = 2
 
 pub fn sweep(split: SplitGraph) -> List<Int> {
   claim has_each_node_once(result, split.adjacency.node_count())
+  claim keeps_together(split.pieces, result)
 
   adjacency = split.adjacency
   pieces = split.pieces
@@ -26,9 +27,16 @@ pub fn sweep(split: SplitGraph) -> List<Int> {
   for count, piece in pieces {
     invariant sweeper.adjacency == adjacency and sweeper.begun == nodes_of(pieces[..count])
     invariant sweeper.is_between_pieces()
+    invariant keeps_together(pieces[..count], sweeper.order)
 
+    spec before = sweeper.order
     proof piece_is_new(pieces, count)
     sweeper.place_piece(piece)
+    proof pigeonhole(sweeper.order, node => node, sweeper.begun)
+    proof pigeonhole(sweeper.begun, node => node, sweeper.order)
+    prove every node in sweeper.order[before.size..] { not before.has(node) }
+    prove every node in sweeper.order[before.size..] { piece.from_end.nodes.has(node) }
+    proof adding_a_run(pieces, count, before, sweeper.order)
   }
 
   proof there_are_no_more_than_all(nodes_of(pieces), adjacency.node_count())
@@ -71,7 +79,7 @@ type Sweeper {
 fn Sweeper.place_piece(edit self, piece: Piece) {
   proved require piece.is_in(@adjacency) and not @begun.has(piece.start) and @is_between_pieces()
   claim @adjacency == old @adjacency and @begun == old @begun + piece.from_end.nodes
-  claim @is_between_pieces()
+  claim @is_between_pieces() and (old @order).is_prefix_of(@order)
 
   proof adding_a_piece(@adjacency, @begun, piece.from_end.nodes, piece.start)
   @set_priorities(piece)
@@ -79,6 +87,7 @@ fn Sweeper.place_piece(edit self, piece: Piece) {
   @place(piece.start)
   while @queue.pop(goes_first) is some(candidate) {
     invariant @has_queued_all_but(none) and @has_opened_neighbors_of(@order)
+    invariant (old @order).is_prefix_of(@order)
     decreases (@states.size - @order.size, @queue.size)
 
     proof there_are_no_more_than_all(@order, @states.size)

@@ -40,12 +40,6 @@ spec fn Sweeper.has_same_stages_as(self, earlier: Sweeper) -> Bool {
     and every node, was in earlier.states { @states[node].stage == was.stage }
 }
 
-proof fn piece_is_new(pieces: [Piece], index: Int) {
-  require nodes_of(pieces).all_distinct(node => node), 0 <= index < pieces.size
-  claim nodes_of(pieces[..index + 1]) == nodes_of(pieces[..index]) + pieces[index].from_end.nodes
-  claim every node in pieces[index].from_end.nodes { not nodes_of(pieces[..index]).has(node) }
-}
-
 // A priority starts below the weighted number of nodes, and rises by one weight for each raise.
 spec fn priority_limit(adjacency: Adjacency, states: [State]) -> Int {
   opaque
