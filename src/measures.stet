@@ -49,8 +49,6 @@ pub fn measure_alone(adjacency: Adjacency, ordering: Ordering, from: Int, to: In
   positions = List.filled_by(to - from, index => index)
   reaches = List.filled_by(to - from, index => reach_after(adjacency, ordering, from, from + index))
   spec links = links_among(adjacency, nodes)
-  prove positions == range_list(0, nodes.size)
-  prove every index, found in reaches { is_reach(adjacency, nodes, index, found) }
   prove every index, found in reaches { found == reach(links, positions, index) } by {
     reach_among(adjacency, nodes, index, found)
   }
@@ -73,8 +71,6 @@ fn reach_after(adjacency: Adjacency, ordering: Ordering, from: Int, position: In
   node = ordering.nodes[position]
   var earliest = position
   for count, neighbor in adjacency.neighbors(node) {
-    invariant from <= earliest <= position
-    invariant earliest == position or adjacency.joins(node, ordering.nodes[earliest])
     invariant every seen in adjacency.neighbors(node)[..count] {
       not from <= ordering.positions[seen] < earliest
     }

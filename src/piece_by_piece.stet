@@ -27,7 +27,6 @@ pub fn choose(split: SplitGraph, options: [Ordering], goal: Measure) -> List<Int
   claim every index in 0..split.pieces.size { has_best_run(split, options, goal, index, result) }
   claim before profile_overflows() { split.adjacency.node_count() > 3_000_000_000 }
 
-  proof runs_follow_on(split.pieces)
   var nodes = List<Int>()
   for index, piece in split.pieces {
     invariant nodes.size == run_start(split.pieces, index)
@@ -42,13 +41,6 @@ pub fn choose(split: SplitGraph, options: [Ordering], goal: Measure) -> List<Int
     prove every earlier in 0..index {
       run_of(split.pieces, earlier, nodes) == run_of(split.pieces, earlier, before)
     }
-
-    prove run_of(split.pieces, index, nodes) == best.nodes[from..to]
-    prove every option in options {
-      run_of(split.pieces, index, option.nodes) == option.nodes[from..to]
-    }
-
-    prove has_best_run(split, options, goal, index, nodes)
   }
 
   nodes

@@ -10,7 +10,7 @@ import ./connected {
   adding_a_piece, are_different_nodes, has_all_or_none, has_each_node_once, is_closed,
   there_are_no_more_than_all,
 }
-import ./pieces { Piece, SplitGraph, keeps_together, nodes_of, piece_is_new, adding_a_run }
+import ./pieces { Piece, SplitGraph, keeps_together, nodes_of, piece_is_new }
 
 // These are the weights that Sloan recommends.
 const distance_weight = 1
@@ -26,6 +26,8 @@ pub fn sweep(split: SplitGraph) -> List<Int> {
   var sweeper = Sweeper { adjacency, states }
   for count, piece in pieces {
     invariant sweeper.adjacency == adjacency and sweeper.begun == nodes_of(pieces[..count])
+
+    // Every node of the earlier pieces has been placed, so the next run has only this piece's.
     invariant sweeper.is_between_pieces()
     invariant keeps_together(pieces[..count], sweeper.order)
 
@@ -34,13 +36,9 @@ pub fn sweep(split: SplitGraph) -> List<Int> {
     sweeper.place_piece(piece)
     proof pigeonhole(sweeper.order, node => node, sweeper.begun)
     proof pigeonhole(sweeper.begun, node => node, sweeper.order)
-    prove every node in sweeper.order[before.size..] { not before.has(node) }
     prove every node in sweeper.order[before.size..] { piece.from_end.nodes.has(node) }
-    proof adding_a_run(pieces, count, before, sweeper.order)
   }
 
-  proof there_are_no_more_than_all(nodes_of(pieces), adjacency.node_count())
-  proof there_are_no_more_than_all(sweeper.order, adjacency.node_count())
   take sweeper.order
 }
 
@@ -87,7 +85,6 @@ fn Sweeper.place_piece(edit self, piece: Piece) {
   @place(piece.start)
   while @queue.pop(goes_first) is some(candidate) {
     invariant @has_queued_all_but(none) and @has_opened_neighbors_of(@order)
-    invariant (old @order).is_prefix_of(@order)
     decreases (@states.size - @order.size, @queue.size)
 
     proof there_are_no_more_than_all(@order, @states.size)

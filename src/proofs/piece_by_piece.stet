@@ -13,13 +13,7 @@ pub proof fn mixing_runs(split: SplitGraph, options: [Ordering], order: [Int]) {
 
   claim keeps_together(split.pieces, order) and has_each_node_once(order, order.size)
 
-  prove keeps_together(split.pieces, order)
-  prove every index in 0..split.pieces.size {
-    run_of(split.pieces, index, order).all_distinct(node => node)
-  }
-
   runs_are_apart(split.pieces, order, split.pieces.size)
-  runs_follow_on(split.pieces)
 }
 
 proof fn runs_are_apart(pieces: [Piece], order: [Int], count: Int) {
@@ -31,7 +25,6 @@ proof fn runs_are_apart(pieces: [Piece], order: [Int], count: Int) {
   claim order[..run_start(pieces, count)].all_distinct(node => node)
   claim every node in order[..run_start(pieces, count)] { nodes_of(pieces[..count]).has(node) }
 
-  runs_follow_on(pieces)
   if count > 0 {
     runs_are_apart(pieces, order, count - 1)
     piece_is_new(pieces, count - 1)

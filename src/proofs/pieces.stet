@@ -26,30 +26,6 @@ pub proof fn joining_fills_the_runs(pieces: [Piece], order_of: fn(Piece) -> [Int
   }
 }
 
-pub proof fn adding_a_run(pieces: [Piece], index: Int, before: [Int], after: [Int]) {
-  require 0 <= index < pieces.size,
-    keeps_together(pieces[..index], before),
-    before.is_prefix_of(after)
-  require after.size == before.size + pieces[index].from_end.nodes.size
-  require every node in after[before.size..] { pieces[index].from_end.nodes.has(node) }
-  claim keeps_together(pieces[..index + 1], after)
-
-  runs_follow_on(pieces)
-  prove every earlier in 0..index + 1 {
-    run_start(pieces[..index], earlier) == run_start(pieces, earlier)
-  }
-
-  prove every earlier in 0..index + 2 {
-    run_start(pieces[..index + 1], earlier) == run_start(pieces, earlier)
-  }
-
-  prove every earlier in 0..index {
-    run_of(pieces[..index + 1], earlier, after) == run_of(pieces[..index], earlier, before)
-  }
-
-  prove run_of(pieces[..index + 1], index, after) == after[before.size..]
-}
-
 pub proof fn piece_is_new(pieces: [Piece], index: Int) {
   require nodes_of(pieces).all_distinct(node => node), 0 <= index < pieces.size
   claim nodes_of(pieces[..index + 1]) == nodes_of(pieces[..index]) + pieces[index].from_end.nodes
