@@ -43,3 +43,12 @@ pub proof fn nothing_moves_unless_that_helps(graph: Graph, goal: Measure) {
     beats(best.measures, best.comparison.incoming, goal) or best.ordering.is_identity()
   }
 }
+
+pub proof fn piece_by_piece_wins_just_when_it_beats_the_rest(graph: Graph, goal: Measure) {
+  claim if reorder(graph, goal) returns best {
+    (best.method is :piece_by_piece)
+      == (beats(best.comparison.piece_by_piece, best.comparison.incoming, goal)
+        and beats(best.comparison.piece_by_piece, best.comparison.reverse_cuthill_mckee, goal)
+        and beats(best.comparison.piece_by_piece, best.comparison.sloan, goal))
+  }
+}
