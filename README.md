@@ -1,5 +1,5 @@
 # neighbors
-A Stet package that numbers a graph's nodes so that linked ones sit near each other, as sparse solvers and adjacency charts like them to. It finds two distant nodes in each piece of the graph, and sweeps from one to the other by reverse Cuthill-McKee and by Sloan's method. You pick a measure, and get the best of those two orderings and the one that you came with.
+A Stet package that numbers a graph's nodes so that linked ones sit near each other, as sparse solvers and adjacency charts like them to. It finds two distant nodes in each piece of the graph, and sweeps from one to the other by reverse Cuthill-McKee and by Sloan's method. You pick a measure, and get the best of four candidates: the order that you came with, those two sweeps, and one that lets each piece have the order that suits it.
 
 Add it with `stet add PATH_TO_THIS_FOLDER local/neighbors`, and then:
 
@@ -29,11 +29,25 @@ Smaller is better for each.
 | `:profile` | The total backward reach: how far back each node's earliest neighbor is, added up. | Skyline solvers, charts |
 | `:wavefront` | The most nodes open at once, as they're placed one by one. A node opens when it or a neighbor is placed, and closes after it has been placed itself. | Frontal solvers |
 
+## The candidates
+`reorder` returns the one that does best on your measure, and the first in this table on a tie. The other measures never break a tie.
+
+| Method | Its ordering |
+|-|-|
+| `:incoming` | The numbering that the graph came with. |
+| `:reverse_cuthill_mckee` | Every piece in its reverse Cuthill-McKee order. |
+| `:sloan` | Every piece in its Sloan order. |
+| `:piece_by_piece` | Each piece in whichever of three orders does best on your measure, counted for that piece alone: its own (its nodes from the lowest number to the highest), its reverse Cuthill-McKee order or its Sloan order. A tie goes to the first of those. |
+
+The last three put the pieces one after another, in the order of their lowest nodes.
+
+The `comparison` has the three measures of every candidate, whether or not it won. Unlike the others' measures, those of `:piece_by_piece` depend on the measure that you chose, since that decides which order each piece takes.
+
 ## The calls
 | Call | What it does |
 |-|-|
 | `Graph(node_count, links)` | Makes a graph with the nodes `0..node_count`. It fails with `NoSuchNode` if a link names any other. Direction, repeats and loops make no difference, so a sparse matrix's `(row, column)` pairs will do as they are. |
-| `reorder(graph, goal)` | Returns the best `ordering`, the `method` that made it, its `measures`, and a `comparison` of all three candidates. |
+| `reorder(graph, goal)` | Returns the best `ordering`, the `method` that made it, its `measures`, and a `comparison` of all four candidates. |
 | `reverse_cuthill_mckee(graph)`, `sloan(graph)` | Return one sweep's ordering, even if it's worse than the graph's own. |
 | `measure(graph, ordering)` | Returns the three measures of any ordering. |
 | `distant_pairs(graph)` | Returns the two nodes that each piece is swept between. |
@@ -46,16 +60,17 @@ Smaller is better for each.
 
 A call panics if it's given an ordering whose size isn't that of the list or the graph, a negative size, or an index that's out of range.
 
-Both sweeps are heuristics, so an even better ordering may exist. On one core, `reorder` took about 1.5 seconds for a scrambled square mesh of a million nodes, and 7 seconds for a million nodes with three million random links.
+Both sweeps are heuristics, so an even better ordering may exist. On one core, `reorder` took about 1.5 seconds for a scrambled square mesh of a million nodes, 7 seconds for a million nodes with three million random links, and 0.4 seconds for a million nodes in 200,000 small pieces.
 
 ## What's proved
 The proofs assume that memory doesn't run out, and that Stet's standard library does what it claims.
 - Every call in the table finishes without a panic, if its sizes and indexes are valid. The one exception is that `reorder` and `measure` panic if a profile is too large for an Int, which can't happen with 3 billion nodes or fewer.
-- An ordering has each node exactly once. Both sweeps always place every node of the graph, and none twice.
+- An ordering has each node exactly once. Both sweeps and the piece-by-piece ordering always place every node of the graph, and none twice, and they keep each piece together.
 - The lists of neighbors that the sweeps use have the links that you gave, with none lost or made up, apart from loops. The pieces that they use are the graph's connected pieces, with each node in exactly one.
 - `arrange`, `arrange_matrix` and `renumbered` move each item to its node's position. `restore` and the inverse bring back the original list, and the inverse brings back the original graph.
 - Every measure that's reported equals a direct recount from the links that you gave (src/recount.stet).
-- `reorder` returns one of its three candidates, and none of them is better on your measure. Unless it's strictly better than the incoming order, it leaves every node where it was.
+- `reorder` returns one of its four candidates, and none of them is better on your measure. Unless it's strictly better than the incoming order, it leaves every node where it was. Its method is `:piece_by_piece` exactly when that's strictly better than each of the other three.
+- Inside the piece-by-piece ordering, no piece does worse on your measure than it would in its own order or in either sweep's, by a direct recount of that piece alone. Which order it takes on a tie is only tested.
 - Finding a piece's pair takes at most 110 breadth-first searches, whatever its size or shape.
 - `Graph` and `Ordering` refuse exactly the input that the table says they do.
 
@@ -65,10 +80,11 @@ The helpers for lists and tables are proved just for items that are Ints. No pro
 - An ordering has the size of the list, the table or the graph that it's used with.
 
 ## What's only tested
-The generated graphs have up to 24 nodes with any links, or up to 200 in six shapes. The slow, plain versions are in tests/model.tests, and haven't been compared with an outside implementation.
+The generated graphs have up to 24 nodes with any links, up to 200 in six shapes, or up to 84 in several parts whose numbers are mixed together. The slow, plain versions are in tests/model.tests, and haven't been compared with an outside implementation.
 - The sweeps are really reverse Cuthill-McKee and Sloan's. They're compared with plain versions on generated graphs.
-- Which pair is chosen in each piece, the order of the pieces, and that a sweep keeps each piece together. That's compared with a plain version too, and the search's rules have small examples.
+- Which pair is chosen in each piece, and the order of the pieces. That's compared with a plain version too, and the search's rules have small examples.
 - Each of a pair's nodes is as far from the other as any node is, and the way that the links are listed makes no difference. Those two are tested on the graphs of up to 24 nodes. In the rare piece where the search stops at its limit of 20 moves, only one of the pair is the farthest from the other.
-- Reverse Cuthill-McKee wins a tie with Sloan's.
+- Reverse Cuthill-McKee wins a tie with Sloan's. Within a piece, its own order wins a tie with either. The piece-by-piece ordering is compared with a plain version, whether or not it wins.
 - On eight shapes of a million nodes, the bandwidth, the profile and the wavefront stay within limits, and equal a recount (test/large.stet).
+- A million nodes in 200,000 pieces get the right piece-by-piece ordering within 10 seconds (test/many_pieces.stet).
 - A graph that could keep the search for a pair going isn't much slower than one that can't (test/long_search.stet).
