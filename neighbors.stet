@@ -6,6 +6,7 @@ import ./src/adjacency { Adjacency }
 import ./src/comparison
 import ./src/cuthill_mckee
 import ./src/graph
+import ./src/hubs { find_hubs }
 import ./src/measures
 import ./src/ordering { lists_each_node_once }
 import ./src/piece_by_piece
@@ -82,6 +83,15 @@ pub fn reorder(graph: Graph, goal: Measure) -> Best {
   }
 
   Best { ordering: best, method, measures: compared.get(method), comparison: compared }
+}
+
+// Lists the nodes that may be worth holding, lowest first. A hub has 16 neighbors or more, and over
+// half of them have at most a quarter as many neighbors as it has.
+pub fn hubs(graph: Graph) -> List<Int> {
+  claim terminates
+  claim never panics
+
+  find_hubs(Adjacency(graph))
 }
 
 // Measures any ordering of the graph's nodes, in time proportional to the nodes and links.

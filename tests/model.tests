@@ -152,3 +152,12 @@ pub fn piece_by_piece(graph: Graph, goal: Measure) -> List<Int> {
     if counts[1] <= counts[2] { orders[1] } else { orders[2] }
   })
 }
+
+pub fn hubs(graph: Graph) -> List<Int> {
+  degrees = all_nodes(graph).map(node => degree(graph, node))
+  all_nodes(graph).filter(node => {
+    others = linked_to(graph, node).keys()
+    small = others.count(other => F64(degrees[other]) <= F64(others.size) / 4.0)
+    others.size >= 16 and small > others.size - small
+  })
+}

@@ -85,3 +85,14 @@ pub fn mixed_parts(seed: u64) -> Graph {
 
   Graph(owners.size, links)
 }
+
+// Adds up to three nodes with 12 to 40 links each, so that some are hubs and some fall just short.
+pub fn with_busy_nodes(graph: Graph, seed: u64) -> Graph {
+  var rng = random.new(seed), links = graph.links
+  node_count = graph.node_count + rng.below(4)
+  for node in graph.node_count..node_count {
+    for _ in 0..12 + rng.below(29) { links.push((node, rng.below(node_count))) }
+  }
+
+  scrambled(Graph(node_count, links), seed)
+}
