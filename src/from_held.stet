@@ -1,0 +1,56 @@
+// The outward and inward sweeps, which are breadth-first searches from a list of held nodes.
+//
+// They order the free nodes, by their numbers in the graph that's left. `whole` has the neighbors
+// in the whole graph, and `rest` those in what's left.
+import ./adjacency { Adjacency }
+import ./held { Held }
+import ./hubs { is_hub }
+import ./ordering { Ordering }
+
+// Sweeps away from the first list. The nodes that it never reaches follow, in the fallback's order.
+pub fn outward(whole: Adjacency, held: Held, rest: Adjacency, fallback: Ordering) -> List<Int> {
+  queue = search(whole, held, rest, held.first)
+  queue.nodes + queue.unreached(fallback)
+}
+
+// Finishes at the last list. The nodes that it never reaches go before, in the fallback's order.
+pub fn inward(whole: Adjacency, held: Held, rest: Adjacency, fallback: Ordering) -> List<Int> {
+  queue = search(whole, held, rest, held.last.reversed())
+  queue.unreached(fallback) + queue.nodes.reversed()
+}
+
+fn search(whole: Adjacency, held: Held, rest: Adjacency, roots: [Int]) -> Queue {
+  var queue = Queue { nodes: [], is_queued: List.filled(rest.node_count(), false) }
+  for root in roots {
+    // A hub's neighbors are all over the graph, so a sweep from there would have no direction.
+    if is_hub(whole, root) { continue }
+
+    // `whole` ranks them by all of their neighbors, and only the free ones count here.
+    free_neighbors = whole.neighbors(root).filter_map(node => held.free_numbers[node])
+    queue.add_new(free_neighbors.sorted_by(node => rest.rank(node)))
+  }
+
+  var next = 0
+  while next < queue.nodes.size {
+    queue.add_new(rest.neighbors(queue.nodes[next]))
+    next += 1
+  }
+
+  queue
+}
+
+// The free nodes that a search has reached, in the order that it reached them.
+type Queue { nodes: List<Int>, is_queued: List<Bool> }
+
+fn Queue.add_new(edit self, nodes: [Int]) {
+  for node in nodes {
+    if @is_queued[node] { continue }
+    @is_queued[node] = true
+    @nodes.push(node)
+  }
+}
+
+// The nodes that aren't in the queue, in the given order.
+fn Queue.unreached(self, ordering: Ordering) -> List<Int> {
+  ordering.nodes.filter(node => not @is_queued[node])
+}
