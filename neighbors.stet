@@ -61,25 +61,20 @@ pub fn reorder(graph: Graph, goal: Measure) -> Best {
   claim achieved <= result.comparison.piece_by_piece.get(goal)
   claim achieved < result.comparison.incoming.get(goal) or result.ordering.is_identity()
 
-  adjacency = Adjacency(graph)
-  split = find_pieces(adjacency)
-  incoming = Ordering.identity(graph.node_count)
-  by_cuthill_mckee = to_ordering(cuthill_mckee.sweep(split.pieces))
-  by_sloan = to_ordering(sloan_sweep.sweep(split))
-  by_pieces = choose_by_piece(split, by_cuthill_mckee, by_sloan, goal)
+  four = four_candidates(Adjacency(graph), goal)
   compared = Comparison {
-    incoming: measure(graph, incoming),
-    reverse_cuthill_mckee: measure(graph, by_cuthill_mckee),
-    sloan: measure(graph, by_sloan),
-    piece_by_piece: measure(graph, by_pieces),
+    incoming: measure(graph, four.incoming),
+    reverse_cuthill_mckee: measure(graph, four.by_cuthill_mckee),
+    sloan: measure(graph, four.by_sloan),
+    piece_by_piece: measure(graph, four.by_pieces),
   }
 
   method = compared.winner(goal)
   best = match method {
-    :incoming => incoming
-    :reverse_cuthill_mckee => by_cuthill_mckee
-    :sloan => by_sloan
-    :piece_by_piece => by_pieces
+    :incoming => four.incoming
+    :reverse_cuthill_mckee => four.by_cuthill_mckee
+    :sloan => four.by_sloan
+    :piece_by_piece => four.by_pieces
   }
 
   Best { ordering: best, method, measures: compared.get(method), comparison: compared }
@@ -134,6 +129,22 @@ pub fn sloan(graph: Graph) -> Ordering {
   claim never panics
 
   to_ordering(sloan_sweep.sweep(find_pieces(Adjacency(graph))))
+}
+
+type FourCandidates {
+  incoming: Ordering,
+  by_cuthill_mckee: Ordering,
+  by_sloan: Ordering,
+  by_pieces: Ordering,
+}
+
+fn four_candidates(adjacency: Adjacency, goal: Measure) -> FourCandidates {
+  split = find_pieces(adjacency)
+  incoming = Ordering.identity(adjacency.node_count())
+  by_cuthill_mckee = to_ordering(cuthill_mckee.sweep(split.pieces))
+  by_sloan = to_ordering(sloan_sweep.sweep(split))
+  by_pieces = choose_by_piece(split, by_cuthill_mckee, by_sloan, goal)
+  FourCandidates { incoming, by_cuthill_mckee, by_sloan, by_pieces }
 }
 
 // A tie goes to a piece's own order, and after that to reverse Cuthill-McKee.
