@@ -5,7 +5,9 @@ pub module
 import ./src/adjacency { Adjacency }
 import ./src/comparison
 import ./src/cuthill_mckee
+import ./src/from_held { inward, outward }
 import ./src/graph
+import ./src/held { Held }
 import ./src/hubs { find_hubs }
 import ./src/measures
 import ./src/ordering { lists_each_node_once }
@@ -23,6 +25,9 @@ pub type Measure = measures.Measure
 pub type Measures = measures.Measures
 pub type Method = comparison.Method
 pub type Comparison = comparison.Comparison
+pub type HeldMethod = comparison.HeldMethod
+pub type HeldComparison = comparison.HeldComparison
+pub type HoldError = held.HoldError
 
 // The best ordering, where it came from and what it achieves, beside what the others do.
 pub data Best { ordering: Ordering, method: Method, measures: Measures, comparison: Comparison }
@@ -78,6 +83,40 @@ pub fn reorder(graph: Graph, goal: Measure) -> Best {
   }
 
   Best { ordering: best, method, measures: compared.get(method), comparison: compared }
+}
+
+// The best ordering that has the held nodes in their places, beside what the others do.
+pub data HeldBest {
+  ordering: Ordering,
+  method: HeldMethod,
+  measures: Measures,
+  comparison: HeldComparison,
+  // The measures of the numbering that the graph came with, to show what holding costs.
+  unmoved: Measures,
+}
+
+// Returns the best of six orderings that begin with `first` and end with `last`, exactly as they're
+// given. It may be worse than the graph's own numbering, unless that has them in their places.
+pub fn reorder_holding(graph: Graph, goal: Measure, first: [Int] = [], last: [Int] = []) -> HeldBest
+    fails HoldError {
+  six = six_candidates(graph, Held(graph.node_count, first, last), goal)
+  compared = HeldComparison {
+    incoming: measure(graph, six.incoming),
+    reverse_cuthill_mckee: measure(graph, six.by_cuthill_mckee),
+    sloan: measure(graph, six.by_sloan),
+    piece_by_piece: measure(graph, six.by_pieces),
+    outward: measure(graph, six.outward),
+    inward: measure(graph, six.inward),
+  }
+
+  method = compared.winner(goal)
+  HeldBest {
+    ordering: six.get(method),
+    method,
+    measures: compared.get(method),
+    comparison: compared,
+    unmoved: measure(graph, Ordering.identity(graph.node_count)),
+  }
 }
 
 // Lists the nodes that may be worth holding, lowest first. A hub has 16 neighbors or more, and over
@@ -145,6 +184,43 @@ fn four_candidates(adjacency: Adjacency, goal: Measure) -> FourCandidates {
   by_sloan = to_ordering(sloan_sweep.sweep(split))
   by_pieces = choose_by_piece(split, by_cuthill_mckee, by_sloan, goal)
   FourCandidates { incoming, by_cuthill_mckee, by_sloan, by_pieces }
+}
+
+type SixCandidates {
+  incoming: Ordering,
+  by_cuthill_mckee: Ordering,
+  by_sloan: Ordering,
+  by_pieces: Ordering,
+  outward: Ordering,
+  inward: Ordering,
+}
+
+fn SixCandidates.get(self, method: HeldMethod) -> read Ordering {
+  match method {
+    :incoming => @incoming
+    :reverse_cuthill_mckee => @by_cuthill_mckee
+    :sloan => @by_sloan
+    :piece_by_piece => @by_pieces
+    :outward => @outward
+    :inward => @inward
+  }
+}
+
+// Orders the graph that's left in six ways, and puts the held nodes around each.
+fn six_candidates(graph: Graph, held: Held, goal: Measure) -> SixCandidates {
+  whole = Adjacency(graph)
+  rest = Adjacency(held.free_graph(graph))
+  four = four_candidates(rest, goal)
+  by_outward = to_ordering(outward(whole, held, rest, four.by_cuthill_mckee))
+  by_inward = to_ordering(inward(whole, held, rest, four.by_cuthill_mckee))
+  SixCandidates {
+    incoming: to_ordering(held.around(four.incoming)),
+    by_cuthill_mckee: to_ordering(held.around(four.by_cuthill_mckee)),
+    by_sloan: to_ordering(held.around(four.by_sloan)),
+    by_pieces: to_ordering(held.around(four.by_pieces)),
+    outward: to_ordering(held.around(by_outward)),
+    inward: to_ordering(held.around(by_inward)),
+  }
 }
 
 // A tie goes to a piece's own order, and after that to reverse Cuthill-McKee.

@@ -38,3 +38,33 @@ pub fn Comparison.winner(self, goal: Measure) -> Method {
 
   best
 }
+
+// Where an ordering with held nodes came from. The first four order the free nodes as they would
+// the graph that's left, so `incoming` has them from the lowest to the highest.
+pub type HeldMethod = incoming | reverse_cuthill_mckee | sloan | piece_by_piece | outward | inward
+
+// What each method achieves on the whole graph, with the held nodes in their places.
+pub data HeldComparison {
+  incoming: Measures,
+  reverse_cuthill_mckee: Measures,
+  sloan: Measures,
+  piece_by_piece: Measures,
+  outward: Measures,
+  inward: Measures,
+}
+
+pub fn HeldComparison.get(self, method: HeldMethod) -> Measures {
+  match method {
+    :incoming => @incoming
+    :reverse_cuthill_mckee => @reverse_cuthill_mckee
+    :sloan => @sloan
+    :piece_by_piece => @piece_by_piece
+    :outward => @outward
+    :inward => @inward
+  }
+}
+
+// The method that does best on a measure. A tie goes to the one that HeldMethod lists first.
+pub fn HeldComparison.winner(self, goal: Measure) -> HeldMethod {
+  HeldMethod.all.min_by(method => @get(method).get(goal)) else panic("there are six methods")
+}

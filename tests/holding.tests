@@ -1,0 +1,120 @@
+// Examples of holding nodes first or last.
+import ../neighbors { Graph, HeldMethod, Link, Measure, Measures, hubs, reorder, reorder_holding }
+import ./samples
+
+fn counts(bandwidth: Int, profile: Int, wavefront: Int) -> Measures {
+  Measures { bandwidth, profile, wavefront }
+}
+
+test "the middle of a path is held last" {
+  best = reorder_holding(samples.path(5), :bandwidth, last: [2])
+  expect best.method == :inward and best.ordering.nodes == [4, 0, 3, 1, 2]
+  expect best.measures == counts(2, 6, 3) and best.unmoved == counts(1, 4, 2)
+  expect HeldMethod.all.map(method => best.comparison.get(method))
+    == List.filled(5, counts(3, 5, 3)) + [counts(2, 6, 3)]
+
+  for_profile = reorder_holding(samples.path(5), :profile, last: [2])
+  expect for_profile.method == :incoming and for_profile.ordering.nodes == [0, 1, 3, 4, 2]
+}
+
+test "no node moves if the held ones are in their places, and nothing does better" {
+  best = reorder_holding(samples.path(5), each(Measure.all), first: [0], last: [3, 4])
+  expect best.method == :incoming and best.ordering.nodes == [0, 1, 2, 3, 4]
+}
+
+test "every node may be held" {
+  best = reorder_holding(samples.path(5), each(Measure.all), first: [4, 0], last: [2, 1, 3])
+  expect best.method == :incoming and best.ordering.nodes == [4, 0, 2, 1, 3]
+  expect best.comparison.get(each(HeldMethod.all)) == counts(4, 6, 3)
+}
+
+test "the goal decides which of the six wins" {
+  links: List<Link> = [
+    (0, 5),
+    (1, 9),
+    (2, 3),
+    (2, 10),
+    (3, 4),
+    (3, 8),
+    (6, 7),
+    (6, 8),
+    (7, 9),
+    (7, 10),
+    (9, 10),
+  ]
+  (goal, method, nodes, measures) = each(
+    (Measure.bandwidth, HeldMethod.inward, [5, 1, 0, 8, 4, 9, 6, 3, 10, 7, 2], counts(4, 23, 5)),
+    (Measure.profile, HeldMethod.outward, [5, 1, 0, 9, 10, 4, 3, 8, 6, 7, 2], counts(6, 20, 4)),
+    (
+      Measure.wavefront,
+      HeldMethod.reverse_cuthill_mckee,
+      [5, 1, 0, 4, 3, 8, 6, 9, 10, 7, 2],
+      counts(6, 21, 4),
+    ),
+  )
+  best = reorder_holding(Graph(11, links), goal, first: [5, 1], last: [7, 2])
+  expect best.method == method and best.ordering.nodes == nodes and best.measures == measures
+  expect best.unmoved == counts(8, 29, 6) and best.comparison.incoming == counts(7, 24, 5)
+}
+
+test "a node that isn't in the graph, or is listed twice, is refused" {
+  graph = each(Graph(5, []), samples.path(5))
+  expect reorder_holding(graph, :profile, last: [5]) fails :no_such_node(5)
+  expect reorder_holding(graph, :profile, first: [-1], last: [2, 2]) fails :no_such_node(-1)
+  expect reorder_holding(graph, :profile, first: [1, 3], last: [3, 9]) fails :listed_twice(3)
+  expect reorder_holding(graph, :profile, first: [1], last: [9, 1]) fails :no_such_node(9)
+}
+
+test "a graph with no nodes gets an answer" {
+  best = reorder_holding(Graph(0, []), each(Measure.all))
+  expect best.method == :incoming and best.ordering.nodes == []
+  expect best.comparison.get(each(HeldMethod.all)) == counts(0, 0, 0)
+}
+
+// A mesh of 60 rows of 30 has these numbers at its places, row by row.
+const numbers: List<Int> = List.filled_by(1800, place => 77 * place % 1800)
+
+fn mesh_links(has_diagonals: Bool) -> List<Link> {
+  var links = samples.grid(30, 60).links
+  for place in 30..1800 {
+    if has_diagonals and place % 30 > 0 {
+      links.extend([(place, place - 31), (place - 1, place - 30)])
+    }
+  }
+
+  links.map(((a, b)) => (numbers[a], numbers[b]))
+}
+
+// Adds node 1800, which is linked to the places 0, step, 2 * step and so on.
+fn grounded(links: [Link], step: Int) -> Graph {
+  Graph(1801, links + List.filled_by(1800.ceil_div(step), index => (1800, numbers[index * step])))
+}
+
+test "a scrambled mesh is swept in to its interface, row by row" {
+  mesh = Graph(1800, mesh_links(has_diagonals: true))
+  goal = each(Measure.all)
+  best = reorder_holding(mesh, goal, last: numbers[1770..])
+  expect best.method == :inward and best.measures == counts(31, 54840, 32)
+  expect best.ordering.nodes == numbers
+
+  both = reorder_holding(mesh, goal, first: numbers[..30], last: numbers[1770..])
+  expect both.method == :outward and both.ordering.nodes == numbers
+  expect both.comparison.inward == both.measures
+}
+
+test "a ground node that's held after the interface doesn't mislead the sweep" {
+  graph = grounded(mesh_links(has_diagonals: true), 19)
+  expect hubs(graph) == [1800]
+
+  best = reorder_holding(graph, :profile, last: numbers[1770..] + [1800])
+  expect best.method == :inward and best.measures == counts(1800, 56640, 33)
+}
+
+test "holding a ground node last cuts the profile to about a third" {
+  graph = grounded(mesh_links(has_diagonals: false), 23)
+  expect hubs(graph) == [1800]
+  expect reorder(graph, :profile).measures.profile == 132602
+
+  best = reorder_holding(graph, :profile, last: [1800])
+  expect best.method == :sloan and best.measures == counts(1800, 47215, 32)
+}
