@@ -1,5 +1,5 @@
 import ./tests/model
-import ./tests/samples { Sketch }
+import ./tests/samples { Recipe, Sketch }
 
 test "a graph with nothing to improve comes back unchanged" {
   graph = each(Graph(0, []), Graph(1, [(0, 0)]), Graph(4, []), samples.path(6))
@@ -91,4 +91,74 @@ test "the mixed parts give every method a win" {
   }
 
   expect winners == Set.of(Method.all)
+}
+
+// Compares all six candidates with the plain version's, and not just the one that wins.
+fn expect_plain_answer(graph: Graph, goal: Measure, seed: u64) {
+  (first, last) = samples.held_lists(graph.node_count, model.hubs(graph), seed)
+  expected = model.held_candidates(graph, goal, first, last)
+  six = six_candidates(graph, Held(graph.node_count, first, last), goal)
+  expect HeldMethod.all.map(method => six.get(method).nodes) == expected
+
+  counts = expected.map(nodes => model.recount(graph, nodes))
+  winner = counts.find_min_by(count => count.get(goal)) else panic("there are six")
+  best = reorder_holding(graph, goal, first, last)
+  expect Int(best.method) == winner and best.ordering.nodes == expected[winner]
+  expect best.measures == counts[winner]
+  expect HeldMethod.all.map(method => best.comparison.get(method)) == counts
+  expect best.unmoved == model.recount(graph, model.all_nodes(graph))
+}
+
+test "holding matches a plain version on small graphs" (sketch: Sketch, goal: Measure, seed: u64) {
+  expect_plain_answer(sketch.graph(), goal, seed)
+}
+
+test "holding matches a plain version on mixed parts" (seed: u64, goal: Measure) {
+  expect_plain_answer(samples.mixed_parts(seed), goal, seed)
+}
+
+test "holding matches a plain version on graphs with hubs" (recipe: Recipe, goal: Measure) {
+  expect_plain_answer(samples.with_busy_nodes(recipe.graph(), recipe.seed), goal, recipe.seed)
+}
+
+test "holding nothing gives what reorder does" (seed: u64, goal: Measure) {
+  graph = samples.mixed_parts(seed)
+  best = reorder_holding(graph, goal)
+  plain = reorder(graph, goal)
+  expect best.ordering == plain.ordering and best.measures == plain.measures
+  expect best.method.name == plain.method.name and best.unmoved == plain.comparison.incoming
+}
+
+test "a numbering with the held nodes in place only changes for the better" (
+  sketch: Sketch,
+  goal: Measure,
+  seed: u64,
+) {
+  graph = sketch.graph()
+  (first, last) = samples.held_lists(graph.node_count, [], seed)
+  nodes = model.all_nodes(graph)
+  best = reorder_holding(graph, goal, nodes.first_items(first.size), nodes.last_items(last.size))
+  expect best.measures.get(goal) < best.unmoved.get(goal) or best.ordering.nodes == nodes
+}
+
+test "holding doesn't depend on how the links are listed" (seed: u64, goal: Measure) {
+  graph = samples.with_busy_nodes(samples.mixed_parts(seed), seed)
+  (first, last) = samples.held_lists(graph.node_count, hubs(graph), seed)
+  loops = model.all_nodes(graph).filter(node => node % 2 == 0).map(node => (node, node))
+  links = graph.links.map(((a, b)) => (b, a)) + loops + graph.links.last_items(20)
+  relisted = Graph(graph.node_count, samples.shuffled(links.size, seed).arrange(links))
+  expect reorder_holding(relisted, goal, first, last) == reorder_holding(graph, goal, first, last)
+}
+
+test "the drawn lists give each of the six a win" {
+  var winners = Set<HeldMethod>()
+  for seed in 0..200 {
+    graph = samples.mixed_parts(u64(seed))
+    (first, last) = samples.held_lists(graph.node_count, [], u64(seed))
+    for goal in Measure.all {
+      winners.add(reorder_holding(graph, goal, first, last).method)
+    }
+  }
+
+  expect winners == Set.of(HeldMethod.all)
 }

@@ -161,3 +161,37 @@ pub fn hubs(graph: Graph) -> List<Int> {
     others.size >= 16 and small > others.size - small
   })
 }
+
+// The free nodes that a sweep from these held ones reaches, in order.
+fn reached_from(graph: Graph, free: [Int], roots: [Int]) -> List<Int> {
+  left_out = hubs(graph)
+  free_neighbors =
+    all_nodes(graph).map(node => linked_to(graph, node).keys().filter(other => free.has(other)))
+  var queue = roots.filter(node => not left_out.has(node)), next = 0
+  while next < queue.size {
+    ranks = free_neighbors[queue[next]].map(node => (free_neighbors[node].size, node))
+    for (_, node) in ranks.sorted() { queue.push_unique(node) }
+    next += 1
+  }
+
+  queue.filter(node => free.has(node))
+}
+
+// The six candidates, in the order in which they win a tie.
+pub fn held_candidates(graph: Graph, goal: Measure, first: [Int], last: [Int]) -> List<List<Int>> {
+  free = all_nodes(graph).filter(node => not first.has(node) and not last.has(node))
+  rest = Graph(free.size, graph.links.filter_map(((a, b)) => (try free.find(a), try free.find(b))))
+  pieces = orders_of_each_piece(rest)
+  four = [
+    all_nodes(rest),
+    pieces.flat_map(orders => orders[1]),
+    pieces.flat_map(orders => orders[2]),
+    piece_by_piece(rest, goal),
+  ].map(nodes => nodes.map(node => free[node]))
+
+  from_first = reached_from(graph, free, first)
+  from_last = reached_from(graph, free, last.reversed())
+  outward = from_first + four[1].filter(node => not from_first.has(node))
+  inward = four[1].filter(node => not from_last.has(node)) + from_last.reversed()
+  (four + [outward, inward]).map(nodes => first + nodes + last)
+}

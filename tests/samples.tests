@@ -96,3 +96,14 @@ pub fn with_busy_nodes(graph: Graph, seed: u64) -> Graph {
 
   scrambled(Graph(node_count, links), seed)
 }
+
+// Draws a first and a last list. Each is often empty or short, and sometimes they have every node.
+// The favored nodes are held about half the time.
+pub fn held_lists(node_count: Size, favored: [Int], seed: u64) -> (List<Int>, List<Int>) {
+  var rng = random.new(seed), nodes = favored.filter(_ => rng.below(2) == 0)
+  count = rng.below(if rng.below(3) == 0 { node_count + 1 } else { 6 })
+  for node in shuffled(node_count, seed +% 1).nodes.first_items(count) { nodes.push_unique(node) }
+  rng.shuffle(edit nodes)
+  last = nodes.split_off(rng.below(nodes.size + 1))
+  (nodes, last)
+}
