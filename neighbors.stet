@@ -4,10 +4,11 @@ pub module
 
 import ./src/adjacency { Adjacency }
 import ./src/comparison
+import ./src/connected { are_different_nodes }
 import ./src/cuthill_mckee
 import ./src/from_held { inward, outward }
 import ./src/graph
-import ./src/held { Held }
+import ./src/held { Held, has_ends, is_earliest_fault, nothing_has_to_move }
 import ./src/hubs { find_hubs }
 import ./src/measures
 import ./src/ordering { lists_each_node_once }
@@ -99,6 +100,37 @@ pub data HeldBest {
 // given. It may be worse than the graph's own numbering, unless that has them in their places.
 pub fn reorder_holding(graph: Graph, goal: Measure, first: [Int] = [], last: [Int] = []) -> HeldBest
     fails HoldError {
+  // It always returns or refuses, unless a profile is too large for an Int.
+  claim terminates
+  claim never panics except [measures.profile_overflows]
+  claim before measures.profile_overflows() { graph.node_count > 3_000_000_000 }
+  claim succeeds == are_different_nodes(first + last, graph.node_count)
+  claim if fails HoldError(fault) { is_earliest_fault(fault, first + last, graph.node_count) }
+
+  // The held nodes are in their places, and all that's reported is a true count.
+  claim if succeeds {
+    result.ordering.size() == graph.node_count
+      and has_ends(result.ordering.nodes, first, last)
+      and is_recount(result.measures, graph.links, result.ordering.positions)
+      and result.measures == result.comparison.get(result.method)
+      and result.unmoved == measure(graph, Ordering.identity(graph.node_count))
+  }
+
+  claim if succeeds
+      and six_candidates(graph, Held(graph.node_count, first, last), goal) returns tried {
+    result.ordering == tried.get(result.method) and every method: HeldMethod {
+      result.comparison.get(method) == measure(graph, tried.get(method))
+    }
+  }
+
+  // No candidate does better, and a tie goes to the earliest.
+  claim if succeeds { result.method == result.comparison.winner(goal) }
+
+  // If the held nodes were in their places already, nothing moves unless that helps.
+  claim if succeeds and has_ends(range_list(0, graph.node_count), first, last) {
+    result.measures.get(goal) < result.unmoved.get(goal) or result.ordering.is_identity()
+  }
+
   six = six_candidates(graph, Held(graph.node_count, first, last), goal)
   compared = HeldComparison {
     incoming: measure(graph, six.incoming),
@@ -109,13 +141,27 @@ pub fn reorder_holding(graph: Graph, goal: Measure, first: [Int] = [], last: [In
     inward: measure(graph, six.inward),
   }
 
+  unchanged = Ordering.identity(graph.node_count)
+  unmoved = measure(graph, unchanged)
+  prove if has_ends(range_list(0, graph.node_count), first, last) {
+    six.incoming == unchanged and compared.incoming == unmoved
+  } by {
+    prove six.incoming.is_identity()
+    prove six.incoming.nodes == unchanged.nodes
+    prove every node in 0..graph.node_count {
+      six.incoming.nodes[node] == node and six.incoming.positions[node] == unchanged.positions[node]
+    }
+
+    prove six.incoming.positions == unchanged.positions
+  }
+
   method = compared.winner(goal)
   HeldBest {
     ordering: six.get(method),
     method,
     measures: compared.get(method),
     comparison: compared,
-    unmoved: measure(graph, Ordering.identity(graph.node_count)),
+    unmoved,
   }
 }
 
@@ -208,6 +254,27 @@ fn SixCandidates.get(self, method: HeldMethod) -> read Ordering {
 
 // Orders the graph that's left in six ways, and puts the held nodes around each.
 fn six_candidates(graph: Graph, held: Held, goal: Measure) -> SixCandidates {
+  proved require held.node_count() == graph.node_count
+
+  spec left = held.free_graph(graph)
+
+  claim every method: HeldMethod {
+    result.get(method).size() == graph.node_count
+      and has_ends(result.get(method).nodes, held.first, held.last)
+  }
+
+  claim result.incoming.nodes == held.first + held.free + held.last
+  claim if has_ends(range_list(0, graph.node_count), held.first, held.last) {
+    result.incoming.is_identity()
+  } by {
+    nothing_has_to_move(held)
+  }
+
+  claim result.by_cuthill_mckee.nodes == held.around(reverse_cuthill_mckee(left))
+  claim result.by_sloan.nodes == held.around(sloan(left))
+  claim result.by_pieces.nodes == held.around(by_pieces_of(left, goal))
+  claim before measures.profile_overflows() { graph.node_count > 3_000_000_000 }
+
   whole = Adjacency(graph)
   rest = Adjacency(held.free_graph(graph))
   four = four_candidates(rest, goal)

@@ -1,6 +1,6 @@
 // Laws that take more than one call to state. This file is only here for its proofs, and the
 // package's users can't import it.
-import ./neighbors { Graph, Measure, Measures, Ordering, reorder }
+import ./neighbors { Graph, Measure, Measures, Ordering, reorder, reorder_holding }
 
 pub proof fn has_each_node_exactly_once(ordering: Ordering, node: Int) {
   claim ordering.nodes.count_of(node) == if 0 <= node < ordering.size() { 1 } else { 0 }
@@ -50,5 +50,35 @@ pub proof fn piece_by_piece_wins_just_when_it_beats_the_rest(graph: Graph, goal:
       == (beats(best.comparison.piece_by_piece, best.comparison.incoming, goal)
         and beats(best.comparison.piece_by_piece, best.comparison.reverse_cuthill_mckee, goal)
         and beats(best.comparison.piece_by_piece, best.comparison.sloan, goal))
+  }
+}
+
+pub proof fn no_held_candidate_beats_the_result(
+  graph: Graph,
+  goal: Measure,
+  first: [Int],
+  last: [Int],
+) {
+  claim if reorder_holding(graph, goal, first, last) returns best {
+    not beats(best.comparison.incoming, best.measures, goal)
+      and not beats(best.comparison.reverse_cuthill_mckee, best.measures, goal)
+      and not beats(best.comparison.sloan, best.measures, goal)
+      and not beats(best.comparison.piece_by_piece, best.measures, goal)
+      and not beats(best.comparison.outward, best.measures, goal)
+      and not beats(best.comparison.inward, best.measures, goal)
+  }
+}
+
+pub proof fn holding_nodes_where_they_are_costs_nothing(
+  graph: Graph,
+  goal: Measure,
+  first: [Int],
+  last: [Int],
+) {
+  require every position, node in first { node == position }
+  require every index, node in last { node == graph.node_count - last.size + index }
+
+  claim if reorder_holding(graph, goal, first, last) returns best {
+    beats(best.measures, best.unmoved, goal) or best.ordering.is_identity()
   }
 }

@@ -66,5 +66,10 @@ pub fn HeldComparison.get(self, method: HeldMethod) -> Measures {
 
 // The method that does best on a measure. A tie goes to the one that HeldMethod lists first.
 pub fn HeldComparison.winner(self, goal: Measure) -> HeldMethod {
+  claim every method: HeldMethod { @get(result).get(goal) <= @get(method).get(goal) }
+  claim every method: HeldMethod {
+    if Int(method) < Int(result) { @get(result).get(goal) < @get(method).get(goal) }
+  }
+
   HeldMethod.all.min_by(method => @get(method).get(goal)) else panic("there are six methods")
 }

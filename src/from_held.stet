@@ -3,23 +3,37 @@
 // They order the free nodes, by their numbers in the graph that's left. `whole` has the neighbors
 // in the whole graph, and `rest` those in what's left.
 import ./adjacency { Adjacency }
+import ./connected { are_different_nodes, has_each_node_once, there_are_no_more_than_all }
+import ./graph { are_nodes }
 import ./held { Held }
 import ./hubs { is_hub }
 import ./ordering { Ordering }
 
 // Sweeps away from the first list. The nodes that it never reaches follow, in the fallback's order.
 pub fn outward(whole: Adjacency, held: Held, rest: Adjacency, fallback: Ordering) -> List<Int> {
+  require whole.node_count() == held.node_count(), rest.node_count() == held.free.size
+  require fallback.size() == held.free.size
+  claim has_each_node_once(result, held.free.size)
+
   queue = search(whole, held, rest, held.first)
   queue.nodes + queue.unreached(fallback)
 }
 
 // Finishes at the last list. The nodes that it never reaches go before, in the fallback's order.
 pub fn inward(whole: Adjacency, held: Held, rest: Adjacency, fallback: Ordering) -> List<Int> {
+  require whole.node_count() == held.node_count(), rest.node_count() == held.free.size
+  require fallback.size() == held.free.size
+  claim has_each_node_once(result, held.free.size)
+
   queue = search(whole, held, rest, held.last.reversed())
   queue.unreached(fallback) + queue.nodes.reversed()
 }
 
 fn search(whole: Adjacency, held: Held, rest: Adjacency, roots: [Int]) -> Queue {
+  proved require whole.node_count() == held.node_count() and rest.node_count() == held.free.size
+  proved require are_nodes(roots, held.node_count())
+  claim result.is_queued.size == held.free.size
+
   var queue = Queue { nodes: [], is_queued: List.filled(rest.node_count(), false) }
   for root in roots {
     // A hub's neighbors are all over the graph, so a sweep from there would have no direction.
@@ -32,6 +46,9 @@ fn search(whole: Adjacency, held: Held, rest: Adjacency, roots: [Int]) -> Queue 
 
   var next = 0
   while next < queue.nodes.size {
+    decreases queue.is_queued.size - next
+
+    proof there_are_no_more_than_all(queue.nodes, queue.is_queued.size)
     queue.add_new(rest.neighbors(queue.nodes[next]))
     next += 1
   }
@@ -41,8 +58,13 @@ fn search(whole: Adjacency, held: Held, rest: Adjacency, roots: [Int]) -> Queue 
 
 // The free nodes that a search has reached, in the order that it reached them.
 type Queue { nodes: List<Int>, is_queued: List<Bool> }
+  claim are_different_nodes(@nodes, @is_queued.size)
+  claim every node, is_marked in @is_queued { is_marked == @nodes.has(node) }
 
 fn Queue.add_new(edit self, nodes: [Int]) {
+  proved require are_nodes(nodes, @is_queued.size)
+  claim @is_queued.size == old @is_queued.size
+
   for node in nodes {
     if @is_queued[node] { continue }
     @is_queued[node] = true
@@ -52,5 +74,14 @@ fn Queue.add_new(edit self, nodes: [Int]) {
 
 // The nodes that aren't in the queue, in the given order.
 fn Queue.unreached(self, ordering: Ordering) -> List<Int> {
-  ordering.nodes.filter(node => not @is_queued[node])
+  proved require ordering.size() == @is_queued.size
+  claim has_each_node_once(@nodes + result, ordering.size())
+
+  others = ordering.nodes.filter(node => not @is_queued[node])
+  prove every node, position in ordering.positions {
+    ordering.nodes[position] == node and (@nodes + others).has(node)
+  }
+
+  proof there_are_no_more_than_all(@nodes + others, ordering.size())
+  others
 }
