@@ -145,14 +145,6 @@ pub fn reorder_holding(graph: Graph, goal: Measure, first: [Int] = [], last: [In
   unmoved = measure(graph, unchanged)
   prove if has_ends(range_list(0, graph.node_count), first, last) {
     six.incoming == unchanged and compared.incoming == unmoved
-  } by {
-    prove six.incoming.is_identity()
-    prove six.incoming.nodes == unchanged.nodes
-    prove every node in 0..graph.node_count {
-      six.incoming.nodes[node] == node and six.incoming.positions[node] == unchanged.positions[node]
-    }
-
-    prove six.incoming.positions == unchanged.positions
   }
 
   method = compared.winner(goal)

@@ -78,10 +78,6 @@ fn Queue.unreached(self, ordering: Ordering) -> List<Int> {
   claim has_each_node_once(@nodes + result, ordering.size())
 
   others = ordering.nodes.filter(node => not @is_queued[node])
-  prove every node, position in ordering.positions {
-    ordering.nodes[position] == node and (@nodes + others).has(node)
-  }
-
   proof there_are_no_more_than_all(@nodes + others, ordering.size())
   others
 }

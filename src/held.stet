@@ -91,10 +91,7 @@ fn mark_held(node_count: Size, listed: [Int]) -> List<Bool> fails HoldError {
   }
 
   var is_held = List.filled(node_count, false)
-  for count, node in listed {
-    invariant is_held.size == node_count and are_different_nodes(listed[..count], node_count)
-    invariant every other, is_marked in is_held { is_marked == listed[..count].has(other) }
-
+  for node in listed {
     if not 0 <= node < node_count { fail :no_such_node(node) }
     if is_held[node] { fail :listed_twice(node) }
     is_held[node] = true
@@ -127,15 +124,13 @@ pub proof fn nothing_has_to_move(held: Held) {
   from = held.first.size
   to = from + held.free.size
   all = held.first + held.free + held.last
-  prove every index in 0..from { all[index] == index }
-  prove every index in to..all.size { all[index] == index }
+
+  // The held nodes have all the other numbers, so the free ones have to fill from..to, in order.
   prove every index, node in held.free {
-    all[from + index] == node and 0 <= node < all.size and all[node] == node or from <= node < to
+    all[from + index] == node and (all[node] == node or from <= node < to)
   }
 
-  prove every node in held.free { from <= node < to }
   rising_leaves_gaps(held.free)
-  prove every index, node in held.free { node == from + index }
 }
 
 proof fn rising_leaves_gaps(nodes: [Int]) {
