@@ -1,5 +1,5 @@
 # neighbors
-A Stet package that numbers a graph's nodes so that linked ones sit near each other, as sparse solvers and adjacency charts like them to. It finds two distant nodes in each piece of the graph, and sweeps from one to the other by reverse Cuthill-McKee and by Sloan's method. You pick a measure, and get the best of four candidates: the order that you came with, those two sweeps, and one that lets each piece have the order that suits it.
+A Stet package that numbers a graph's nodes so that linked ones sit near each other, as sparse solvers and adjacency charts like them to. It finds two distant nodes in each piece of the graph, and sweeps from one to the other by reverse Cuthill-McKee and by Sloan's method. You pick a measure, and get the best of four candidates: the order that you came with, those two sweeps, and one that lets each piece have the order that suits it. You can also hold chosen nodes first or last.
 
 Add it with `stet add PATH_TO_THIS_FOLDER local/neighbors`, and then:
 
@@ -43,11 +43,45 @@ The last three put the pieces one after another, in the order of their lowest no
 
 The `comparison` has the three measures of every candidate, whether or not it won. Unlike the others' measures, those of `:piece_by_piece` depend on the measure that you chose, since that decides which order each piece takes.
 
+## Holding nodes first or last
+Some nodes have to go at an end, such as a substructure's interface or a ground node. `reorder_holding` takes a `first` and a `last` list, and either may be left out. The ordering is the first list exactly as you gave it, then the other nodes, which are *free*, and then the last list exactly as you gave it.
+
+```stet
+import local/neighbors { Graph }
+
+fn main() {
+  // The path 0 - 1 - 2 - 3 - 4, whose middle node has to come last.
+  path = Graph(5, [(0, 1), (1, 2), (2, 3), (3, 4)])
+  best = neighbors.reorder_holding(path, :bandwidth, last: [2])
+  Console.print("{best.method.name}: {best.ordering.nodes}")  // inward: [4, 0, 3, 1, 2]
+  Console.print("{best.unmoved.bandwidth} to {best.measures.bandwidth}")  // 1 to 2
+
+  // Node 0 is a ground node, which is linked to all 20 of the others.
+  star = Graph(21, List.filled_by(20, leaf => (0, leaf + 1)))
+  grounded = neighbors.reorder_holding(star, :profile, last: neighbors.hubs(star))
+  Console.print("{grounded.unmoved.profile} to {grounded.measures.profile}")  // 210 to 20
+}
+```
+
+`hubs` lists the nodes that may be worth holding. A hub has 16 neighbors or more, and over half of them have at most a quarter as many neighbors as it has. That's counted in the whole graph, and repeats and loops add nothing. A hub is only held if you put it in a list. **A held hub keeps the bandwidth large, so choose `:profile` or `:wavefront` when you hold one.**
+
+There are six candidates, and their measures count the whole graph, with the held nodes and all their links. The best on your measure wins, and the first in this table on a tie.
+
+| HeldMethod | How it orders the free nodes |
+|-|-|
+| `:incoming`, `:reverse_cuthill_mckee`, `:sloan`, `:piece_by_piece` | As above, for the graph that's left when the held nodes and their links are taken out. So `:incoming` has them from the lowest to the highest. |
+| `:outward` | Sweeps away from the first list. A queue begins with that list, leaving out any hubs. Each node of the queue adds its free neighbors that aren't there yet: those with the fewest free neighbors first, and then the lowest. Nodes that are never reached follow, in the reverse Cuthill-McKee candidate's order. |
+| `:inward` | Finishes at the last list. It's the same sweep, begun with the last list read backwards, and the nodes that it reaches are placed in reverse. Those never reached go before them, in the reverse Cuthill-McKee candidate's order. |
+
+`unmoved` has the measures of your numbering as it came, to show what holding costs. If that numbering doesn't have the held nodes in their places, the result may be worse than it.
+
 ## The calls
 | Call | What it does |
 |-|-|
 | `Graph(node_count, links)` | Makes a graph with the nodes `0..node_count`. It fails with `NoSuchNode` if a link names any other. Direction, repeats and loops make no difference, so a sparse matrix's `(row, column)` pairs will do as they are. |
 | `reorder(graph, goal)` | Returns the best `ordering`, the `method` that made it, its `measures`, and a `comparison` of all four candidates. |
+| `reorder_holding(graph, goal, first: …, last: …)` | Returns the same for six candidates, and the `unmoved` measures. It fails with `HoldError` if a held node isn't in the graph (`:no_such_node(node)`), or is in the lists twice (`:listed_twice(node)`). That's for the earliest fault, reading the first list and then the last, and a repeat is at fault where it appears again. |
+| `hubs(graph)` | Returns the graph's hubs, lowest first. |
 | `reverse_cuthill_mckee(graph)`, `sloan(graph)` | Return one sweep's ordering, even if it's worse than the graph's own. |
 | `measure(graph, ordering)` | Returns the three measures of any ordering. |
 | `distant_pairs(graph)` | Returns the two nodes that each piece is swept between. |
@@ -60,19 +94,21 @@ The `comparison` has the three measures of every candidate, whether or not it wo
 
 A call panics if it's given an ordering whose size isn't that of the list or the graph, a negative size, or an index that's out of range.
 
-Both sweeps are heuristics, so an even better ordering may exist. On one core, `reorder` took about 1.5 seconds for a scrambled square mesh of a million nodes, 7 seconds for a million nodes with three million random links, and 0.4 seconds for a million nodes in 200,000 small pieces.
+Both sweeps are heuristics, so an even better ordering may exist. On one core, `reorder` took about 1.5 seconds for a scrambled square mesh of a million nodes, 7 seconds for a million nodes with three million random links, and 0.4 seconds for a million nodes in 200,000 small pieces. `reorder_holding` can take up to about twice as long, and takes less when many nodes are held.
 
 ## What's proved
 The proofs assume that memory doesn't run out, and that Stet's standard library does what it claims.
-- Every call in the table finishes without a panic, if its sizes and indexes are valid. The one exception is that `reorder` and `measure` panic if a profile is too large for an Int, which can't happen with 3 billion nodes or fewer.
+- Every call in the table finishes without a panic, if its sizes and indexes are valid. The one exception is that `reorder`, `reorder_holding` and `measure` panic if a profile is too large for an Int, which can't happen with 3 billion nodes or fewer.
 - An ordering has each node exactly once. Both sweeps and the piece-by-piece ordering always place every node of the graph, and none twice, and they keep each piece together.
 - The lists of neighbors that the sweeps use have the links that you gave, with none lost or made up, apart from loops. The pieces that they use are the graph's connected pieces, with each node in exactly one.
 - `arrange`, `arrange_matrix` and `renumbered` move each item to its node's position. `restore` and the inverse bring back the original list, and the inverse brings back the original graph.
 - Every measure that's reported equals a direct recount from the links that you gave (src/recount.stet).
 - `reorder` returns one of its four candidates, and none of them is better on your measure. Unless it's strictly better than the incoming order, it leaves every node where it was. Its method is `:piece_by_piece` exactly when that's strictly better than each of the other three.
 - Inside the piece-by-piece ordering, no piece does worse on your measure than it would in its own order or in either sweep's, by a direct recount of that piece alone. Which order it takes on a tie is only tested.
+- `reorder_holding` has the held nodes exactly where you asked, in your order. It returns one of its six candidates, none of them is better on your measure, and a tie goes to the earliest. If your numbering has the held nodes in their places, it leaves every node where it was, unless it's strictly better than that numbering.
+- The first four of those candidates order the free nodes just as `reorder`'s would the graph that's left. Outward and inward place each free node once, but the order that they choose is only tested.
 - Finding a piece's pair takes at most 110 breadth-first searches, whatever its size or shape.
-- `Graph` and `Ordering` refuse exactly the input that the table says they do.
+- `Graph`, `Ordering` and `reorder_holding` refuse exactly the input that the table says they do. `reorder_holding` names the earliest fault's node, and what's wrong with it.
 
 The helpers for lists and tables are proved just for items that are Ints. No proof says that a sweep's order is a good one, or how long a call takes.
 
@@ -80,11 +116,14 @@ The helpers for lists and tables are proved just for items that are Ints. No pro
 - An ordering has the size of the list, the table or the graph that it's used with.
 
 ## What's only tested
-The generated graphs have up to 24 nodes with any links, up to 200 in six shapes, or up to 84 in several parts whose numbers are mixed together. The slow, plain versions are in tests/model.tests, and haven't been compared with an outside implementation.
+The generated graphs have up to 24 nodes with any links, up to 200 in six shapes, or up to 84 in several parts whose numbers are mixed together. The tests of hubs add up to three nodes with many links. The slow, plain versions are in tests/model.tests, and haven't been compared with an outside implementation.
 - The sweeps are really reverse Cuthill-McKee and Sloan's. They're compared with plain versions on generated graphs.
 - Which pair is chosen in each piece, and the order of the pieces. That's compared with a plain version too, and the search's rules have small examples.
 - Each of a pair's nodes is as far from the other as any node is, and the way that the links are listed makes no difference. Those two are tested on the graphs of up to 24 nodes. In the rare piece where the search stops at its limit of 20 moves, only one of the pair is the farthest from the other.
 - Reverse Cuthill-McKee wins a tie with Sloan's. Within a piece, its own order wins a tie with either. The piece-by-piece ordering is compared with a plain version, whether or not it wins.
+- Which nodes are hubs, and the order that outward and inward give the free nodes. The hubs and all six candidates are compared with plain versions.
+- With nothing held, `reorder_holding` gives the ordering, the method and the measures that `reorder` does.
 - On eight shapes of a million nodes, the bandwidth, the profile and the wavefront stay within limits, and equal a recount (test/large.stet).
 - A million nodes in 200,000 pieces get the right piece-by-piece ordering within 10 seconds (test/many_pieces.stet).
+- A path and a star of a million nodes, with half of them held, are reordered within 10 seconds (test/many_held.stet).
 - A graph that could keep the search for a pair going isn't much slower than one that can't (test/long_search.stet).
