@@ -22,9 +22,9 @@ None.
 - Piece by piece, each piece takes the order that does best on the chosen measure, counted for that piece alone: its own (its nodes from the lowest to the highest, with no others between them), its reverse Cuthill-McKee order or its Sloan order. A tie goes to the first of those.
 - For the whole graph, a tie goes to the incoming order, then to reverse Cuthill-McKee, and then to Sloan. So piece by piece only wins if it's strictly better than all three, though the comparison always has its measures. When nodes are held, outward comes after those four, and inward last.
 - The other measures never break a tie, for a piece or for the whole graph.
-- The sweeps and the piece-by-piece ordering keep each piece together, and put the pieces in the order of their lowest nodes. A node with no links is a piece of its own.
+- Reverse Cuthill-McKee, Sloan and piece by piece keep each piece together, and put the pieces in the order of their lowest nodes. Outward and inward may mix them. A node with no links is a piece of its own.
 - The search for a piece's pair begins at its node with the fewest neighbors. Of the nodes that are farthest from there, it tries the lowest of each degree, for the five lowest degrees. It keeps the one with the deepest levels, then the narrowest, then the first, and moves there if that's deeper than where it was. It stops after 20 moves. Of the last two nodes, the one with the narrower levels is the end, and on a tie the far one is.
-- Each sweep is fixed at just one end of its pair: Sloan's begins exactly at the first node, and reverse Cuthill-McKee finishes exactly at the second. Each sweep's other end may be some other node.
+- Two sweeps use the pair, and each is fixed at just one end of it: Sloan's begins exactly at the first node, and reverse Cuthill-McKee finishes exactly at the second. Each sweep's other end may be some other node.
 - Sloan's weights are fixed at the ones that he recommends: 1 for distance, and 2 for the nodes that a step would open.
 - Where a sweep ranks two nodes the same, it takes the lower number first (before reversing, for Cuthill-McKee). So the same graph always gets the same ordering.
 - When nodes are held, the first four candidates order the free nodes just as they would the graph that's left without the held nodes and their links. So a piece chooses its order without counting its links to held nodes.
