@@ -1,27 +1,30 @@
 # Notes
 
 ## Open questions about the spec
-None.
+- Should the other measures also move a numbering that's already best on my measure? The ticket on ties speaks only of a *new* numbering, and SPEC.md and rule 4 say that mine comes back unchanged. So it stays, even if a candidate that ties with it is better on both of the others.
 
 ## Rules that must always hold
 1. No node is lost or repeated: an ordering has each node exactly once, whichever candidate it is.
 2. I can always get back: the inverse restores the original order, and the data that I rearranged.
 3. None of the candidates (four, or six when I hold nodes) is better than the one I get, on the measure that I chose. I never get a worse order than I gave, unless mine doesn't have the held nodes in their places.
-4. If my order has any held nodes in their places, and nothing beats it, I get it back unchanged, even on a tie.
+4. If my order has any held nodes in their places, and nothing beats it on my measure, I get it back unchanged, even on a tie, whatever the other two measures are.
 5. Each measure that's reported, for any candidate, is what I'd get by counting it myself from all of my links, including those of held nodes.
 6. A link to a node that doesn't exist is refused, and never dropped silently. So is a held node that doesn't exist, or is listed twice.
 7. Every graph gets an answer: no call hangs or panics, unless I give it a size or an index that isn't valid, or a profile is too large for an Int.
 8. No shape of graph makes the search slow: each piece is only searched a fixed number of times. Time stays in proportion to the graph's size, however many pieces it has, and however many nodes are held.
 9. Inside the piece-by-piece ordering, no piece does worse on my measure than it would in its own order or in either sweep's. When I hold nodes, the pieces are those of the graph that's left.
 10. The held nodes are exactly where I asked, in my order, and no other node is held, even if it's a hub.
+11. When I get a new numbering, no candidate that ties with it on my measure does better on the other two. For bandwidth, those are profile and then wavefront. For profile, they're wavefront and then bandwidth. For wavefront, they're profile and then bandwidth.
+12. The ordering, the method and the measures that I get all belong to the same candidate.
 
 ## Other rules
 - The incoming order is the numbering that the graph came with: 0, 1, 2 and so on. When nodes are held, the incoming candidate has them in their places, and the free nodes from the lowest to the highest.
 - A node is open from the step at which it or its first neighbor is placed, through the step at which it's placed itself. So a lone node counts as 1.
 - Backward reach doesn't count the node itself, so a graph with no links has a profile of 0.
 - Piece by piece, each piece takes the order that does best on the chosen measure, counted for that piece alone: its own (its nodes from the lowest to the highest, with no others between them), its reverse Cuthill-McKee order or its Sloan order. A tie goes to the first of those.
-- For the whole graph, a tie goes to the incoming order, then to reverse Cuthill-McKee, and then to Sloan. So piece by piece only wins if it's strictly better than all three, though the comparison always has its measures. When nodes are held, outward comes after those four, and inward last.
-- The other measures never break a tie, for a piece or for the whole graph.
+- For the whole graph, a tie on all three measures goes to the incoming order, then to reverse Cuthill-McKee, then to Sloan, and then to piece by piece. When nodes are held, outward comes after those four, and inward last.
+- If my numbering doesn't have the held nodes in their places, the incoming candidate is a new numbering too. So the other two measures settle its ties, as they do any candidate's.
+- The other measures never break a tie between one piece's three orders.
 - Reverse Cuthill-McKee, Sloan and piece by piece keep each piece together, and put the pieces in the order of their lowest nodes. Outward and inward may mix them. A node with no links is a piece of its own.
 - The search for a piece's pair begins at its node with the fewest neighbors. Of the nodes that are farthest from there, it tries the lowest of each degree, for the five lowest degrees. It keeps the one with the deepest levels, then the narrowest, then the first, and moves there if that's deeper than where it was. It stops after 20 moves. Of the last two nodes, the one with the narrower levels is the end, and on a tie the far one is.
 - Two sweeps use the pair, and each is fixed at just one end of it: Sloan's begins exactly at the first node, and reverse Cuthill-McKee finishes exactly at the second. Each sweep's other end may be some other node.
