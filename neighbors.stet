@@ -35,7 +35,8 @@ pub data Best { ordering: Ordering, method: Method, measures: Measures, comparis
 
 // Tries both sweeps, and then lets each connected piece choose among those and its own order. It
 // returns the ordering that does best on the goal. If none beats the numbering that the graph came
-// with, the ordering leaves each node where it is.
+// with on the goal, the ordering leaves each node where it is. Otherwise the other two measures
+// settle a tie: profile before wavefront, and both before bandwidth.
 pub fn reorder(graph: Graph, goal: Measure) -> Best {
   spec unchanged = Ordering.identity(graph.node_count)
   spec achieved = result.measures.get(goal)
@@ -98,6 +99,7 @@ pub data HeldBest {
 
 // Returns the best of six orderings that begin with `first` and end with `last`, exactly as they're
 // given. It may be worse than the graph's own numbering, unless that has them in their places.
+// Ties are settled as they are by `reorder`.
 pub fn reorder_holding(graph: Graph, goal: Measure, first: [Int] = [], last: [Int] = []) -> HeldBest
     fails HoldError {
   // It always returns or refuses, unless a profile is too large for an Int.
@@ -123,7 +125,7 @@ pub fn reorder_holding(graph: Graph, goal: Measure, first: [Int] = [], last: [In
     }
   }
 
-  // No candidate does better, and a tie goes to the earliest.
+  // No candidate does better, and `winner` settles a tie.
   claim if succeeds { result.method == result.comparison.winner(goal) }
 
   // If the held nodes were in their places already, nothing moves unless that helps.
@@ -132,6 +134,7 @@ pub fn reorder_holding(graph: Graph, goal: Measure, first: [Int] = [], last: [In
   }
 
   six = six_candidates(graph, Held(graph.node_count, first, last), goal)
+  unchanged = Ordering.identity(graph.node_count)
   compared = HeldComparison {
     incoming: measure(graph, six.incoming),
     reverse_cuthill_mckee: measure(graph, six.by_cuthill_mckee),
@@ -139,9 +142,9 @@ pub fn reorder_holding(graph: Graph, goal: Measure, first: [Int] = [], last: [In
     piece_by_piece: measure(graph, six.by_pieces),
     outward: measure(graph, six.outward),
     inward: measure(graph, six.inward),
+    incoming_moves: six.incoming.nodes != unchanged.nodes,
   }
 
-  unchanged = Ordering.identity(graph.node_count)
   unmoved = measure(graph, unchanged)
   prove if has_ends(range_list(0, graph.node_count), first, last) {
     six.incoming == unchanged and compared.incoming == unmoved

@@ -27,9 +27,17 @@ test "the goal decides which sweep wins" {
   var links = List<Link>()
   for node in 1..31 { links.push((node, (node - 1) / 2)) }
   tree = samples.scrambled(Graph(31, links), 1)
-  expect reorder(tree, :bandwidth).method == :reverse_cuthill_mckee
   expect reorder(tree, :profile).method == :sloan
   expect reorder(tree, :wavefront).method == :sloan
+
+  // The sweeps tie on this tree's bandwidth, so there it's the profile that decides.
+  tied = reorder(tree, :bandwidth)
+  expect tied.comparison.reverse_cuthill_mckee.bandwidth == 8 and tied.measures.bandwidth == 8
+  expect tied.method == :sloan
+
+  small_tree = Graph(7, [(0, 5), (1, 3), (1, 6), (2, 4), (3, 4), (3, 5)])
+  expect reorder(small_tree, :bandwidth).method == :reverse_cuthill_mckee
+  expect reorder(small_tree, :profile).method == :sloan
 }
 
 test "the best ordering keeps the rules, by a recount" (sketch: Sketch, goal: Measure) {
@@ -64,10 +72,9 @@ test "piece by piece matches a plain version, whether or not it wins" (seed: u64
 
   best = reorder(graph, goal)
   expect best.comparison.piece_by_piece == model.recount(graph, expected)
-  others = [best.comparison.incoming, best.comparison.reverse_cuthill_mckee, best.comparison.sloan]
-  wins = others.all(other => best.comparison.piece_by_piece.get(goal) < other.get(goal))
-  expect (best.method == :piece_by_piece) == wins
-  if wins { expect best.ordering.nodes == expected }
+  counts = Method.all.map(method => best.comparison.get(method))
+  expect Int(best.method) == model.winner(counts, goal, is_first_unchanged: true)
+  if best.method == :piece_by_piece { expect best.ordering.nodes == expected }
 }
 
 test "no piece does worse than in its own order or either sweep's" (seed: u64, goal: Measure) {
@@ -101,10 +108,10 @@ fn expect_plain_answer(graph: Graph, goal: Measure, seed: u64) {
   expect HeldMethod.all.map(method => six.get(method).nodes) == expected
 
   counts = expected.map(nodes => model.recount(graph, nodes))
-  winner = counts.find_min_by(count => count.get(goal)) else panic("there are six")
+  winner = model.winner(counts, goal, is_first_unchanged: expected[0] == model.all_nodes(graph))
   best = reorder_holding(graph, goal, first, last)
   expect Int(best.method) == winner and best.ordering.nodes == expected[winner]
-  expect best.measures == counts[winner]
+  expect best.measures == counts[winner] and best.comparison.winner(goal) == best.method
   expect HeldMethod.all.map(method => best.comparison.get(method)) == counts
   expect best.unmoved == model.recount(graph, model.all_nodes(graph))
 }

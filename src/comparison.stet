@@ -22,21 +22,23 @@ pub fn Comparison.get(self, method: Method) -> Measures {
   }
 }
 
-// The method that does best on a measure. A tie goes to the incoming order, then to reverse
-// Cuthill-McKee, and then to Sloan.
+// The method that does best on a measure. The incoming order keeps any tie on that measure. Among
+// the rest, the other two measures settle a tie, and then the one that Method lists first wins.
 pub fn Comparison.winner(self, goal: Measure) -> Method {
   claim every method: Method { @get(result).get(goal) <= @get(method).get(goal) }
   claim result is :incoming or @get(result).get(goal) < @incoming.get(goal)
-  claim (result is :piece_by_piece) == every method: Method {
-    method is :piece_by_piece or @piece_by_piece.get(goal) < @get(method).get(goal)
-  }
 
-  var best = Method.incoming
-  for method in Method.all {
-    if @get(method).get(goal) < @get(best).get(goal) { best = method }
-  }
+  best = Method.all.min_by(method => rank(@get(method), goal)) else panic("there are four methods")
+  if @get(best).get(goal) < @incoming.get(goal) { best } else { :incoming }
+}
 
-  best
+// The goal's measure, and then the other two, in the order in which they settle a tie.
+fn rank(measures: Measures, goal: Measure) -> (Int, Int, Int) {
+  match goal {
+    :bandwidth => (measures.bandwidth, measures.profile, measures.wavefront)
+    :profile => (measures.profile, measures.wavefront, measures.bandwidth)
+    :wavefront => (measures.wavefront, measures.profile, measures.bandwidth)
+  }
 }
 
 // Where an ordering with held nodes came from. The first four order the free nodes as they would
@@ -51,6 +53,8 @@ pub data HeldComparison {
   piece_by_piece: Measures,
   outward: Measures,
   inward: Measures,
+  // Whether a held node had to move to its place, which makes `incoming` a new numbering too.
+  incoming_moves: Bool = false,
 }
 
 pub fn HeldComparison.get(self, method: HeldMethod) -> Measures {
@@ -64,12 +68,13 @@ pub fn HeldComparison.get(self, method: HeldMethod) -> Measures {
   }
 }
 
-// The method that does best on a measure. A tie goes to the one that HeldMethod lists first.
+// The method that does best on a measure. The incoming order keeps any tie on that measure, unless
+// it moves a node. Otherwise the other two measures settle a tie, and then the one that HeldMethod
+// lists first wins.
 pub fn HeldComparison.winner(self, goal: Measure) -> HeldMethod {
   claim every method: HeldMethod { @get(result).get(goal) <= @get(method).get(goal) }
-  claim every method: HeldMethod {
-    if Int(method) < Int(result) { @get(result).get(goal) < @get(method).get(goal) }
-  }
 
-  HeldMethod.all.min_by(method => @get(method).get(goal)) else panic("there are six methods")
+  best =
+    HeldMethod.all.min_by(method => rank(@get(method), goal)) else panic("there are six methods")
+  if @incoming_moves or @get(best).get(goal) < @incoming.get(goal) { best } else { :incoming }
 }

@@ -45,16 +45,12 @@ test "the goal decides which of the six wins" {
   (goal, method, nodes, measures) = each(
     (Measure.bandwidth, HeldMethod.inward, [5, 1, 0, 8, 4, 9, 6, 3, 10, 7, 2], counts(4, 23, 5)),
     (Measure.profile, HeldMethod.outward, [5, 1, 0, 9, 10, 4, 3, 8, 6, 7, 2], counts(6, 20, 4)),
-    (
-      Measure.wavefront,
-      HeldMethod.reverse_cuthill_mckee,
-      [5, 1, 0, 4, 3, 8, 6, 9, 10, 7, 2],
-      counts(6, 21, 4),
-    ),
+    (Measure.wavefront, HeldMethod.outward, [5, 1, 0, 9, 10, 4, 3, 8, 6, 7, 2], counts(6, 20, 4)),
   )
   best = reorder_holding(Graph(11, links), goal, first: [5, 1], last: [7, 2])
   expect best.method == method and best.ordering.nodes == nodes and best.measures == measures
   expect best.unmoved == counts(8, 29, 6) and best.comparison.incoming == counts(7, 24, 5)
+  expect best.comparison.reverse_cuthill_mckee == counts(6, 21, 4)
 }
 
 test "a node that isn't in the graph, or is listed twice, is refused" {

@@ -20,10 +20,7 @@ test "Sloan's sweep matches a version that has no queue" (recipe: Recipe) {
   expect sloan(graph).nodes == expected
 }
 
-test "the best ordering is the first that a recount finds smallest" (
-  recipe: Recipe,
-  goal: Measure,
-) {
+test "the best ordering is the one that a recount picks" (recipe: Recipe, goal: Measure) {
   graph = recipe.graph()
   candidates = [
     model.all_nodes(graph),
@@ -32,9 +29,10 @@ test "the best ordering is the first that a recount finds smallest" (
     model.piece_by_piece(graph, goal),
   ]
   counts = candidates.map(nodes => model.recount(graph, nodes))
-  winner = counts.find_min_by(count => count.get(goal)) else panic("there are four")
+  winner = model.winner(counts, goal, is_first_unchanged: true)
 
   best = reorder(graph, goal)
+  expect Int(best.method) == winner
   expect best.ordering.nodes == candidates[winner] and best.measures == counts[winner]
   expect Method.all.map(method => best.comparison.get(method)) == counts
 }

@@ -153,6 +153,26 @@ pub fn piece_by_piece(graph: Graph, goal: Measure) -> List<Int> {
   })
 }
 
+// The index of the candidate that wins, given each one's measures. `is_first_unchanged` says that
+// the first is the numbering that the graph came with.
+pub fn winner(counts: [Measures], goal: Measure, is_first_unchanged: Bool) -> Int {
+  others: List<Measure> = match goal {
+    :bandwidth => [:profile, :wavefront]
+    :profile => [:wavefront, :bandwidth]
+    :wavefront => [:profile, :bandwidth]
+  }
+
+  var tied = smallest(counts, List.filled_by(counts.size, index => index), goal)
+  if is_first_unchanged and tied.has(0) { return 0 }
+  for measure in others { tied = smallest(counts, tied, measure) }
+  tied[0]
+}
+
+// Those of the indexes whose candidates tie for best on one measure.
+fn smallest(counts: [Measures], indexes: [Int], measure: Measure) -> List<Int> {
+  indexes.filter(a => indexes.all(b => counts[a].get(measure) <= counts[b].get(measure)))
+}
+
 pub fn hubs(graph: Graph) -> List<Int> {
   degrees = all_nodes(graph).map(node => degree(graph, node))
   all_nodes(graph).filter(node => {

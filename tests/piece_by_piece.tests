@@ -17,7 +17,7 @@ test "a well-numbered star is left alone while the path beside it is mended" {
     == [counts(3, 11, 3), counts(3, 8, 2), counts(3, 8, 2), counts(2, 9, 3)]
 }
 
-test "a sweep wins if piece by piece only ties with it" {
+test "a sweep wins if piece by piece ties with it on all three measures" {
   best = reorder(Graph(10, star + scrambled_path), :profile)
   expect best.comparison.piece_by_piece == counts(3, 8, 2)
   expect best.method == :reverse_cuthill_mckee
