@@ -56,6 +56,7 @@ pub fn reorder(graph: Graph, goal: Measure) -> Best {
   }
 
   claim is_recount(result.measures, graph.links, result.ordering.positions)
+  claim result.measures == result.comparison.get(result.method)
   claim result.comparison.incoming == measure(graph, unchanged)
   claim result.comparison.reverse_cuthill_mckee == measure(graph, reverse_cuthill_mckee(graph))
   claim result.comparison.sloan == measure(graph, sloan(graph))
@@ -67,6 +68,7 @@ pub fn reorder(graph: Graph, goal: Measure) -> Best {
   claim achieved <= result.comparison.sloan.get(goal)
   claim achieved <= result.comparison.piece_by_piece.get(goal)
   claim achieved < result.comparison.incoming.get(goal) or result.ordering.is_identity()
+  claim result.method == result.comparison.winner(goal)
 
   four = four_candidates(Adjacency(graph), goal)
   compared = Comparison {
@@ -127,6 +129,13 @@ pub fn reorder_holding(graph: Graph, goal: Measure, first: [Int] = [], last: [In
 
   // No candidate does better, and `winner` settles a tie.
   claim if succeeds { result.method == result.comparison.winner(goal) }
+  claim if succeeds {
+    result.comparison.incoming_moves == not has_ends(range_list(0, graph.node_count), first, last)
+  }
+
+  claim if succeeds and result.method is :incoming and not result.comparison.incoming_moves {
+    result.ordering.is_identity()
+  }
 
   // If the held nodes were in their places already, nothing moves unless that helps.
   claim if succeeds and has_ends(range_list(0, graph.node_count), first, last) {

@@ -1,6 +1,9 @@
 // Laws that take more than one call to state. This file is only here for its proofs, and the
 // package's users can't import it.
-import ./neighbors { Graph, Measure, Measures, Ordering, reorder, reorder_holding }
+import ./neighbors {
+  Graph, HeldMethod, Measure, Measures, Method, Ordering, reorder, reorder_holding,
+}
+import ./src/comparison { is_better }
 
 pub proof fn has_each_node_exactly_once(ordering: Ordering, node: Int) {
   claim ordering.nodes.count_of(node) == if 0 <= node < ordering.size() { 1 } else { 0 }
@@ -44,12 +47,20 @@ pub proof fn nothing_moves_unless_that_helps(graph: Graph, goal: Measure) {
   }
 }
 
+pub proof fn the_other_measures_settle_a_tie(graph: Graph, goal: Measure) {
+  claim if reorder(graph, goal) returns best {
+    best.ordering.is_identity() or every method: Method {
+      not is_better(best.comparison.get(method), best.measures, goal)
+    }
+  }
+}
+
 pub proof fn piece_by_piece_wins_just_when_it_beats_the_rest(graph: Graph, goal: Measure) {
   claim if reorder(graph, goal) returns best {
     (best.method is :piece_by_piece)
       == (beats(best.comparison.piece_by_piece, best.comparison.incoming, goal)
-        and beats(best.comparison.piece_by_piece, best.comparison.reverse_cuthill_mckee, goal)
-        and beats(best.comparison.piece_by_piece, best.comparison.sloan, goal))
+        and is_better(best.comparison.piece_by_piece, best.comparison.reverse_cuthill_mckee, goal)
+        and is_better(best.comparison.piece_by_piece, best.comparison.sloan, goal))
   }
 }
 
@@ -69,6 +80,19 @@ pub proof fn no_held_candidate_beats_the_result(
   }
 }
 
+pub proof fn the_other_measures_settle_a_held_tie(
+  graph: Graph,
+  goal: Measure,
+  first: [Int],
+  last: [Int],
+) {
+  claim if reorder_holding(graph, goal, first, last) returns best {
+    best.ordering.is_identity() or every method: HeldMethod {
+      not is_better(best.comparison.get(method), best.measures, goal)
+    }
+  }
+}
+
 pub proof fn holding_nodes_where_they_are_costs_nothing(
   graph: Graph,
   goal: Measure,
@@ -80,5 +104,30 @@ pub proof fn holding_nodes_where_they_are_costs_nothing(
 
   claim if reorder_holding(graph, goal, first, last) returns best {
     beats(best.measures, best.unmoved, goal) or best.ordering.is_identity()
+  }
+}
+
+// Taking the other candidate would gain nothing, or would cost something on some measure.
+spec fn wastes_nothing(chosen: Measures, other: Measures) -> Bool {
+  chosen == other
+    or chosen.bandwidth < other.bandwidth
+    or chosen.profile < other.profile
+    or chosen.wavefront < other.wavefront
+}
+
+pub proof fn a_new_numbering_wastes_nothing(
+  graph: Graph,
+  goal: Measure,
+  first: [Int],
+  last: [Int],
+) {
+  claim if reorder(graph, goal) returns best {
+    best.ordering.is_identity()
+      or every method: Method { wastes_nothing(best.measures, best.comparison.get(method)) }
+  }
+
+  claim if reorder_holding(graph, goal, first, last) returns best {
+    best.ordering.is_identity()
+      or every method: HeldMethod { wastes_nothing(best.measures, best.comparison.get(method)) }
   }
 }

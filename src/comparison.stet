@@ -27,6 +27,12 @@ pub fn Comparison.get(self, method: Method) -> Measures {
 pub fn Comparison.winner(self, goal: Measure) -> Method {
   claim every method: Method { @get(result).get(goal) <= @get(method).get(goal) }
   claim result is :incoming or @get(result).get(goal) < @incoming.get(goal)
+  claim result is :incoming
+    or every method: Method { not is_better(@get(method), @get(result), goal) }
+
+  claim every method: Method {
+    if Int(method) < Int(result) { is_better(@get(result), @get(method), goal) }
+  }
 
   best = Method.all.min_by(method => rank(@get(method), goal)) else panic("there are four methods")
   if @get(best).get(goal) < @incoming.get(goal) { best } else { :incoming }
@@ -38,6 +44,22 @@ fn rank(measures: Measures, goal: Measure) -> (Int, Int, Int) {
     :bandwidth => (measures.bandwidth, measures.profile, measures.wavefront)
     :profile => (measures.profile, measures.wavefront, measures.bandwidth)
     :wavefront => (measures.wavefront, measures.profile, measures.bandwidth)
+  }
+}
+
+// Whether a beats b on the goal, or ties with it there and does better on the other two. This is
+// written without `rank` or `Measures.get`, so that a slip there can't change the claims too.
+pub spec fn is_better(a: Measures, b: Measures, goal: Measure) -> Bool {
+  match goal {
+    :bandwidth if a.bandwidth != b.bandwidth => a.bandwidth < b.bandwidth
+    :bandwidth if a.profile != b.profile => a.profile < b.profile
+    :bandwidth => a.wavefront < b.wavefront
+    :profile if a.profile != b.profile => a.profile < b.profile
+    :profile if a.wavefront != b.wavefront => a.wavefront < b.wavefront
+    :profile => a.bandwidth < b.bandwidth
+    :wavefront if a.wavefront != b.wavefront => a.wavefront < b.wavefront
+    :wavefront if a.profile != b.profile => a.profile < b.profile
+    :wavefront => a.bandwidth < b.bandwidth
   }
 }
 
@@ -73,6 +95,14 @@ pub fn HeldComparison.get(self, method: HeldMethod) -> Measures {
 // lists first wins.
 pub fn HeldComparison.winner(self, goal: Measure) -> HeldMethod {
   claim every method: HeldMethod { @get(result).get(goal) <= @get(method).get(goal) }
+  claim @incoming_moves or result is :incoming or @get(result).get(goal) < @incoming.get(goal)
+  claim if @incoming_moves or result is not :incoming {
+    every method: HeldMethod { not is_better(@get(method), @get(result), goal) }
+  }
+
+  claim every method: HeldMethod {
+    if Int(method) < Int(result) { is_better(@get(result), @get(method), goal) }
+  }
 
   best =
     HeldMethod.all.min_by(method => rank(@get(method), goal)) else panic("there are six methods")
