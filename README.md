@@ -30,7 +30,7 @@ Smaller is better for each.
 | `:wavefront` | The most nodes open at once, as they're placed one by one. A node opens when it or a neighbor is placed, and closes after it has been placed itself. | Frontal solvers |
 
 ## The candidates
-`reorder` returns the one that does best on your measure, and the first in this table on a tie. The other measures never break a tie.
+`reorder` returns the one that does best on your measure. See [Ties](#ties) for when several do.
 
 | Method | Its ordering |
 |-|-|
@@ -42,6 +42,19 @@ Smaller is better for each.
 The last three put the pieces one after another, in the order of their lowest nodes.
 
 The `comparison` has the three measures of every candidate, whether or not it won. Unlike the others' measures, those of `:piece_by_piece` depend on the measure that you chose, since that decides which order each piece takes.
+
+## Ties
+If no candidate beats your numbering on your measure, you get it back unchanged, even if one that ties with it is better on the other two.
+
+Otherwise you get a new numbering. If several candidates tie for best on your measure, the other two measures settle it:
+
+| Your measure | First look at | And then at |
+|-|-|-|
+| `:bandwidth` | profile | wavefront |
+| `:profile` | wavefront | bandwidth |
+| `:wavefront` | profile | bandwidth |
+
+Of those that tie on all three, the first in the table of candidates wins. The other two measures never outweigh yours, however small its lead. They play no part in how each piece picks its order inside `:piece_by_piece`.
 
 ## Holding nodes first or last
 Some nodes have to go at an end, such as a substructure's interface or a ground node. `reorder_holding` takes a `first` and a `last` list, and either may be left out. The ordering is the first list exactly as you gave it, then the other nodes, which are *free*, and then the last list exactly as you gave it.
@@ -65,7 +78,7 @@ fn main() {
 
 `hubs` lists the nodes that may be worth holding. A hub has 16 neighbors or more, and over half of them have at most a quarter as many neighbors as it has. That's counted in the whole graph, and repeats and loops add nothing. A hub is only held if you put it in a list. **A held hub keeps the bandwidth large, so choose `:profile` or `:wavefront` when you hold one.**
 
-There are six candidates, and their measures count the whole graph, with the held nodes and all their links. The best on your measure wins, and the first in this table on a tie.
+There are six candidates, and their measures count the whole graph, with the held nodes and all their links. The best on your measure wins, and [ties](#ties) are settled as above, by this table's order if they're on all three measures. Your numbering only keeps a tie if it has the held nodes in their places. If it doesn't, `comparison.incoming_moves` is true, and `:incoming` is a new numbering like the other five.
 
 | HeldMethod | How it orders the free nodes |
 |-|-|
@@ -103,9 +116,11 @@ The proofs assume that memory doesn't run out, and that Stet's standard library 
 - The lists of neighbors that the sweeps use have the links that you gave, with none lost or made up, apart from loops. The pieces that they use are the graph's connected pieces, with each node in exactly one.
 - `arrange`, `arrange_matrix` and `renumbered` move each item to its node's position. `restore` and the inverse bring back the original list, and the inverse brings back the original graph.
 - Every measure that's reported equals a direct recount from the links that you gave (src/recount.stet).
-- `reorder` returns one of its four candidates, and none of them is better on your measure. Unless it's strictly better than the incoming order, it leaves every node where it was. Its method is `:piece_by_piece` exactly when that's strictly better than each of the other three.
+- `reorder` returns one of its four candidates, and none of them is better on your measure. Unless it's strictly better than the incoming order on that measure, it leaves every node where it was.
 - Inside the piece-by-piece ordering, no piece does worse on your measure than it would in its own order or in either sweep's, by a direct recount of that piece alone. Which order it takes on a tie is only tested.
-- `reorder_holding` has the held nodes exactly where you asked, in your order. It returns one of its six candidates, none of them is better on your measure, and a tie goes to the earliest. If your numbering has the held nodes in their places, it leaves every node where it was, unless it's strictly better than that numbering.
+- `reorder_holding` has the held nodes exactly where you asked, in your order. It returns one of its six candidates, and none of them is better on your measure. If your numbering has the held nodes in their places, it leaves every node where it was, unless it's strictly better than that numbering on your measure.
+- When either call gives you a new numbering, no candidate that ties with it on your measure does better on the other two, taken in the order above, and no earlier candidate ties with it on all three. So no candidate is as good on every measure and better on one.
+- The ordering, the method and the measures that either call returns all belong to the same candidate.
 - The first four of those candidates order the free nodes just as `reorder`'s would the graph that's left. Outward and inward place each free node once, but the order that they choose is only tested.
 - Finding a piece's pair takes at most 110 breadth-first searches, whatever its size or shape.
 - `Graph`, `Ordering` and `reorder_holding` refuse exactly the input that the table says they do. `reorder_holding` names the earliest fault's node, and what's wrong with it.
@@ -120,7 +135,7 @@ The generated graphs have up to 24 nodes with any links, up to 200 in six shapes
 - The sweeps are really reverse Cuthill-McKee and Sloan's. They're compared with plain versions on generated graphs.
 - Which pair is chosen in each piece, and the order of the pieces. That's compared with a plain version too, and the search's rules have small examples.
 - Each of a pair's nodes is as far from the other as any node is, and the way that the links are listed makes no difference. Those two are tested on the graphs of up to 24 nodes. In the rare piece where the search stops at its limit of 20 moves, only one of the pair is the farthest from the other.
-- Reverse Cuthill-McKee wins a tie with Sloan's. Within a piece, its own order wins a tie with either. The piece-by-piece ordering is compared with a plain version, whether or not it wins.
+- Within a piece, its own order wins a tie with either sweep's, and reverse Cuthill-McKee wins a tie with Sloan's. The piece-by-piece ordering is compared with a plain version, whether or not it wins.
 - Which nodes are hubs, and the order that outward and inward give the free nodes. The hubs and all six candidates are compared with plain versions.
 - With nothing held, `reorder_holding` gives the ordering, the method and the measures that `reorder` does.
 - On eight shapes of a million nodes, the bandwidth, the profile and the wavefront stay within limits, and equal a recount (test/large.stet).
