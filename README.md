@@ -111,7 +111,7 @@ Both sweeps are heuristics, so an even better ordering may exist. On one core, `
 
 ## What's proved
 The proofs assume that memory doesn't run out, and that Stet's standard library does what it claims.
-- Every call in the table finishes without a panic, if its sizes and indexes are valid. The one exception is that `reorder`, `reorder_holding` and `measure` panic if a profile is too large for an Int, which can't happen with 3 billion nodes or fewer.
+- Every call under [The calls](#the-calls) finishes without a panic, if its sizes and indexes are valid. The one exception is that `reorder`, `reorder_holding` and `measure` panic if a profile is too large for an Int, which can't happen with 3 billion nodes or fewer.
 - An ordering has each node exactly once. Both sweeps and the piece-by-piece ordering always place every node of the graph, and none twice, and they keep each piece together.
 - The lists of neighbors that the sweeps use have the links that you gave, with none lost or made up, apart from loops. The pieces that they use are the graph's connected pieces, with each node in exactly one.
 - `arrange`, `arrange_matrix` and `renumbered` move each item to its node's position. `restore` and the inverse bring back the original list, and the inverse brings back the original graph.
@@ -119,11 +119,11 @@ The proofs assume that memory doesn't run out, and that Stet's standard library 
 - `reorder` returns one of its four candidates, and none of them is better on your measure. Unless it's strictly better than the incoming order on that measure, it leaves every node where it was.
 - Inside the piece-by-piece ordering, no piece does worse on your measure than it would in its own order or in either sweep's, by a direct recount of that piece alone. Which order it takes on a tie is only tested.
 - `reorder_holding` has the held nodes exactly where you asked, in your order. It returns one of its six candidates, and none of them is better on your measure. If your numbering has the held nodes in their places, it leaves every node where it was, unless it's strictly better than that numbering on your measure.
-- When either call gives you a new numbering, no candidate that ties with it on your measure does better on the other two, taken in the order above, and no earlier candidate ties with it on all three. So no candidate is as good on every measure and better on one.
+- When you hold nodes, the first four candidates order the free nodes just as they would if the held nodes and their links weren't in the graph. Outward and inward place each free node once, but the order that they choose is only tested.
+- When `reorder` or `reorder_holding` gives you a new numbering, no candidate that ties with it on your measure does better on the other two, taken in the order under [Ties](#ties), and no earlier candidate ties with it on all three. So no candidate is as good on every measure and better on one.
 - The ordering, the method and the measures that either call returns all belong to the same candidate.
-- The first four of those candidates order the free nodes just as `reorder`'s would the graph that's left. Outward and inward place each free node once, but the order that they choose is only tested.
 - Finding a piece's pair takes at most 110 breadth-first searches, whatever its size or shape.
-- `Graph`, `Ordering` and `reorder_holding` refuse exactly the input that the table says they do. `reorder_holding` names the earliest fault's node, and what's wrong with it.
+- `Graph`, `Ordering` and `reorder_holding` refuse exactly the input that [The calls](#the-calls) says they do. `reorder_holding` names the earliest fault's node, and what's wrong with it.
 
 The helpers for lists and tables are proved just for items that are Ints. No proof says that a sweep's order is a good one, or how long a call takes.
 
