@@ -1,5 +1,7 @@
 // Examples of holding nodes first or last.
-import ../neighbors { Graph, HeldMethod, Link, Measure, Measures, hubs, reorder, reorder_holding }
+import ../neighbors {
+  Graph, HeldMethod, Link, Measure, Measures, Ordering, hubs, reorder, reorder_holding,
+}
 import ./samples
 
 fn counts(bandwidth: Int, profile: Int, wavefront: Int) -> Measures {
@@ -113,4 +115,39 @@ test "holding a ground node last cuts the profile to about a third" {
 
   best = reorder_holding(graph, :profile, last: [1800])
   expect best.method == :sloan and best.measures == counts(1800, 47215, 32)
+}
+
+// The nodes from..to, highest first.
+fn downward(from: Int, to: Int) -> List<Int> { List.filled_by(to - from, index => to - 1 - index) }
+
+test "two separate paths are each turned round to their held ends" {
+  paths = samples.side_by_side([samples.path(1000), samples.path(1000)])
+  best = reorder_holding(paths, each(Measure.all), first: [999], last: [1000])
+  expect best.measures == counts(1, 1998, 2)
+  expect best.ordering.nodes == downward(0, 1000) + downward(1000, 2000)
+  expect best.comparison.inward == counts(999, 2995, 3)
+}
+
+test "two separate meshes are each swept from their own interface" {
+  upper = Set.of(numbers[..900])
+  links = mesh_links(has_diagonals: true).filter(((a, b)) => upper.has(a) == upper.has(b))
+  best = reorder_holding(Graph(1800, links), each(Measure.all), numbers[..30], numbers[1770..])
+  expect best.measures == counts(31, 53940, 32)
+  expect best.ordering.nodes == numbers
+  expect best.comparison.inward == counts(227, 61364, 59)
+}
+
+test "a disc whose center is a hub, and is held last, goes ring by ring" {
+  disc = samples.disc(16, 100)
+  expect hubs(disc) == [0]
+
+  best = reorder_holding(disc, each(Measure.all), last: [0])
+  expect best.measures == counts(16, 25389, 17)
+  expect best.ordering.nodes == downward(0, 1601)
+}
+
+test "so does a disc that's numbered from its rim, whose center is held first" {
+  disc = samples.disc(16, 100).renumbered(Ordering([0] + downward(1, 1601)))
+  best = reorder_holding(disc, each(Measure.all), first: [0])
+  expect best.measures == counts(16, 25480, 17)
 }

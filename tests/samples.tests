@@ -107,3 +107,29 @@ pub fn held_lists(node_count: Size, favored: [Int], seed: u64) -> (List<Int>, Li
   last = nodes.split_off(rng.below(nodes.size + 1))
   (nodes, last)
 }
+
+// Node 0 is the center, and is linked to all of ring 0. The others are numbered ring by ring, and
+// each is linked to those beside it, and to the one at its place in the next ring.
+pub fn disc(ring_size: Size, ring_count: Size) -> Graph {
+  var links = star(ring_size).links
+  for ring in 0..ring_count {
+    from = 1 + ring * ring_size
+    for place in 0..ring_size {
+      links.push((from + place, from + (place + 1) % ring_size))
+      if ring > 0 { links.push((from + place - ring_size, from + place)) }
+    }
+  }
+
+  Graph(1 + ring_size * ring_count, links)
+}
+
+// The parts are numbered one after another, and no link joins two of them.
+pub fn side_by_side(parts: [Graph]) -> Graph {
+  var node_count = 0, links = List<Link>()
+  for part in parts {
+    links.append(part.links.map(((a, b)) => (node_count + a, node_count + b)))
+    node_count += part.node_count
+  }
+
+  Graph(node_count, links)
+}
