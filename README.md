@@ -78,13 +78,14 @@ fn main() {
 
 `hubs` lists the nodes that may be worth holding. A hub has 16 neighbors or more, and over half of them have at most a quarter as many neighbors as it has. That's counted in the whole graph, and repeats and loops add nothing. A hub is only held if you put it in a list. **A held hub keeps the bandwidth large, so choose `:profile` or `:wavefront` when you hold one.**
 
-There are six candidates, and their measures count the whole graph, with the held nodes and all their links. The best on your measure wins, and [ties](#ties) are settled as above, by this table's order if they're on all three measures. Your numbering only keeps a tie if it has the held nodes in their places. If it doesn't, `comparison.incoming_moves` is true, and `:incoming` is a new numbering like the other five.
+There are seven candidates, and their measures count the whole graph, with the held nodes and all their links. The best on your measure wins, and [ties](#ties) are settled as above, by this table's order if they're on all three measures. Your numbering only keeps a tie if it has the held nodes in their places. If it doesn't, `comparison.incoming_moves` is true, and `:incoming` is a new numbering like the other six.
 
 | HeldMethod | How it orders the free nodes |
 |-|-|
 | `:incoming`, `:reverse_cuthill_mckee`, `:sloan`, `:piece_by_piece` | As above, for the graph that's left when the held nodes and their links are taken out. So `:incoming` has them from the lowest to the highest. |
 | `:outward` | Sweeps away from the first list. A queue begins with that list, leaving out any hubs. Each node of the queue adds its free neighbors that aren't there yet: those with the fewest free neighbors first, and then the lowest. Nodes that are never reached follow, in the reverse Cuthill-McKee candidate's order. |
 | `:inward` | Finishes at the last list. It's the same sweep, begun with the last list read backwards, and the nodes that it reaches are placed in reverse. Those never reached go before them, in the reverse Cuthill-McKee candidate's order. |
+| `:both_ways` | Makes outward's sweep from the whole first list, hubs included, and puts the nodes that it reaches right after that list. Then it makes inward's sweep from the whole last list, hubs included, over the free nodes that are still unplaced, and puts those in reverse right before that list. So a piece that both lists reach goes with the first. The nodes that neither reaches go between, in the reverse Cuthill-McKee candidate's order. |
 
 `unmoved` has the measures of your numbering as it came, to show what holding costs. If that numbering doesn't have the held nodes in their places, the result may be worse than it.
 
@@ -93,7 +94,7 @@ There are six candidates, and their measures count the whole graph, with the hel
 |-|-|
 | `Graph(node_count, links)` | Makes a graph with the nodes `0..node_count`. It fails with `NoSuchNode` if a link names any other. Direction, repeats and loops make no difference, so a sparse matrix's `(row, column)` pairs will do as they are. |
 | `reorder(graph, goal)` | Returns the best `ordering`, the `method` that made it, its `measures`, and a `comparison` of all four candidates. |
-| `reorder_holding(graph, goal, first: …, last: …)` | Returns the same for six candidates, and the `unmoved` measures. It fails with `HoldError` if a held node isn't in the graph (`:no_such_node(node)`), or is in the lists twice (`:listed_twice(node)`). That's for the earliest fault, reading the first list and then the last, and a repeat is at fault where it appears again. |
+| `reorder_holding(graph, goal, first: …, last: …)` | Returns the same for seven candidates, and the `unmoved` measures. It fails with `HoldError` if a held node isn't in the graph (`:no_such_node(node)`), or is in the lists twice (`:listed_twice(node)`). That's for the earliest fault, reading the first list and then the last, and a repeat is at fault where it appears again. |
 | `hubs(graph)` | Returns the graph's hubs, lowest first. |
 | `reverse_cuthill_mckee(graph)`, `sloan(graph)` | Return one sweep's ordering, even if it's worse than the graph's own. |
 | `measure(graph, ordering)` | Returns the three measures of any ordering. |

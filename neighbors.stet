@@ -6,7 +6,7 @@ import ./src/adjacency { Adjacency }
 import ./src/comparison
 import ./src/connected { are_different_nodes }
 import ./src/cuthill_mckee
-import ./src/from_held { inward, outward }
+import ./src/from_held { both_ways, inward, outward }
 import ./src/graph
 import ./src/held { Held, has_ends, is_earliest_fault, nothing_has_to_move }
 import ./src/hubs { find_hubs }
@@ -99,9 +99,9 @@ pub data HeldBest {
   unmoved: Measures,
 }
 
-// Returns the best of six orderings that begin with `first` and end with `last`, exactly as they're
-// given. It may be worse than the graph's own numbering, unless that has them in their places.
-// Ties are settled as they are by `reorder`.
+// Returns the best of seven orderings that begin with `first` and end with `last`, exactly as
+// they're given. It may be worse than the graph's own numbering, unless that has them in their
+// places. Ties are settled as they are by `reorder`.
 pub fn reorder_holding(graph: Graph, goal: Measure, first: [Int] = [], last: [Int] = []) -> HeldBest
     fails HoldError {
   // It always returns or refuses, unless a profile is too large for an Int.
@@ -121,7 +121,7 @@ pub fn reorder_holding(graph: Graph, goal: Measure, first: [Int] = [], last: [In
   }
 
   claim if succeeds
-      and six_candidates(graph, Held(graph.node_count, first, last), goal) returns tried {
+      and seven_candidates(graph, Held(graph.node_count, first, last), goal) returns tried {
     result.ordering == tried.get(result.method) and every method: HeldMethod {
       result.comparison.get(method) == measure(graph, tried.get(method))
     }
@@ -142,26 +142,27 @@ pub fn reorder_holding(graph: Graph, goal: Measure, first: [Int] = [], last: [In
     result.measures.get(goal) < result.unmoved.get(goal) or result.ordering.is_identity()
   }
 
-  six = six_candidates(graph, Held(graph.node_count, first, last), goal)
+  seven = seven_candidates(graph, Held(graph.node_count, first, last), goal)
   unchanged = Ordering.identity(graph.node_count)
   compared = HeldComparison {
-    incoming: measure(graph, six.incoming),
-    reverse_cuthill_mckee: measure(graph, six.by_cuthill_mckee),
-    sloan: measure(graph, six.by_sloan),
-    piece_by_piece: measure(graph, six.by_pieces),
-    outward: measure(graph, six.outward),
-    inward: measure(graph, six.inward),
-    incoming_moves: six.incoming.nodes != unchanged.nodes,
+    incoming: measure(graph, seven.incoming),
+    reverse_cuthill_mckee: measure(graph, seven.by_cuthill_mckee),
+    sloan: measure(graph, seven.by_sloan),
+    piece_by_piece: measure(graph, seven.by_pieces),
+    outward: measure(graph, seven.outward),
+    inward: measure(graph, seven.inward),
+    both_ways: measure(graph, seven.both_ways),
+    incoming_moves: seven.incoming.nodes != unchanged.nodes,
   }
 
   unmoved = measure(graph, unchanged)
   prove if has_ends(range_list(0, graph.node_count), first, last) {
-    six.incoming == unchanged and compared.incoming == unmoved
+    seven.incoming == unchanged and compared.incoming == unmoved
   }
 
   method = compared.winner(goal)
   HeldBest {
-    ordering: six.get(method),
+    ordering: seven.get(method),
     method,
     measures: compared.get(method),
     comparison: compared,
@@ -236,16 +237,17 @@ fn four_candidates(adjacency: Adjacency, goal: Measure) -> FourCandidates {
   FourCandidates { incoming, by_cuthill_mckee, by_sloan, by_pieces }
 }
 
-type SixCandidates {
+type SevenCandidates {
   incoming: Ordering,
   by_cuthill_mckee: Ordering,
   by_sloan: Ordering,
   by_pieces: Ordering,
   outward: Ordering,
   inward: Ordering,
+  both_ways: Ordering,
 }
 
-fn SixCandidates.get(self, method: HeldMethod) -> read Ordering {
+fn SevenCandidates.get(self, method: HeldMethod) -> read Ordering {
   match method {
     :incoming => @incoming
     :reverse_cuthill_mckee => @by_cuthill_mckee
@@ -253,11 +255,12 @@ fn SixCandidates.get(self, method: HeldMethod) -> read Ordering {
     :piece_by_piece => @by_pieces
     :outward => @outward
     :inward => @inward
+    :both_ways => @both_ways
   }
 }
 
-// Orders the graph that's left in six ways, and puts the held nodes around each.
-fn six_candidates(graph: Graph, held: Held, goal: Measure) -> SixCandidates {
+// Orders the graph that's left in seven ways, and puts the held nodes around each.
+fn seven_candidates(graph: Graph, held: Held, goal: Measure) -> SevenCandidates {
   proved require held.node_count() == graph.node_count
 
   spec left = held.free_graph(graph)
@@ -284,13 +287,15 @@ fn six_candidates(graph: Graph, held: Held, goal: Measure) -> SixCandidates {
   four = four_candidates(rest, goal)
   by_outward = to_ordering(outward(whole, held, rest, four.by_cuthill_mckee))
   by_inward = to_ordering(inward(whole, held, rest, four.by_cuthill_mckee))
-  SixCandidates {
+  by_both_ways = to_ordering(both_ways(whole, held, rest, four.by_cuthill_mckee))
+  SevenCandidates {
     incoming: to_ordering(held.around(four.incoming)),
     by_cuthill_mckee: to_ordering(held.around(four.by_cuthill_mckee)),
     by_sloan: to_ordering(held.around(four.by_sloan)),
     by_pieces: to_ordering(held.around(four.by_pieces)),
     outward: to_ordering(held.around(by_outward)),
     inward: to_ordering(held.around(by_inward)),
+    both_ways: to_ordering(held.around(by_both_ways)),
   }
 }
 

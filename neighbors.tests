@@ -100,12 +100,12 @@ test "the mixed parts give every method a win" {
   expect winners == Set.of(Method.all)
 }
 
-// Compares all six candidates with the plain version's, and not just the one that wins.
+// Compares all seven candidates with the plain version's, and not just the one that wins.
 fn expect_plain_answer(graph: Graph, goal: Measure, seed: u64) {
   (first, last) = samples.held_lists(graph.node_count, model.hubs(graph), seed)
   expected = model.held_candidates(graph, goal, first, last)
-  six = six_candidates(graph, Held(graph.node_count, first, last), goal)
-  expect HeldMethod.all.map(method => six.get(method).nodes) == expected
+  seven = seven_candidates(graph, Held(graph.node_count, first, last), goal)
+  expect HeldMethod.all.map(method => seven.get(method).nodes) == expected
 
   counts = expected.map(nodes => model.recount(graph, nodes))
   winner = model.winner(counts, goal, is_first_unchanged: expected[0] == model.all_nodes(graph))
@@ -157,7 +157,7 @@ test "holding doesn't depend on how the links are listed" (seed: u64, goal: Meas
   expect reorder_holding(relisted, goal, first, last) == reorder_holding(graph, goal, first, last)
 }
 
-test "the drawn lists give each of the six a win" {
+test "the drawn lists give each of the seven a win" {
   var winners = Set<HeldMethod>()
   for seed in 0..200 {
     graph = samples.mixed_parts(u64(seed))

@@ -77,6 +77,7 @@ pub proof fn no_held_candidate_beats_the_result(
       and not beats(best.comparison.piece_by_piece, best.measures, goal)
       and not beats(best.comparison.outward, best.measures, goal)
       and not beats(best.comparison.inward, best.measures, goal)
+      and not beats(best.comparison.both_ways, best.measures, goal)
   }
 }
 

@@ -65,7 +65,14 @@ pub spec fn is_better(a: Measures, b: Measures, goal: Measure) -> Bool {
 
 // Where an ordering with held nodes came from. The first four order the free nodes as they would
 // the graph that's left, so `incoming` has them from the lowest to the highest.
-pub type HeldMethod = incoming | reverse_cuthill_mckee | sloan | piece_by_piece | outward | inward
+pub type HeldMethod =
+  | incoming
+  | reverse_cuthill_mckee
+  | sloan
+  | piece_by_piece
+  | outward
+  | inward
+  | both_ways
 
 // What each method achieves on the whole graph, with the held nodes in their places.
 pub data HeldComparison {
@@ -75,6 +82,7 @@ pub data HeldComparison {
   piece_by_piece: Measures,
   outward: Measures,
   inward: Measures,
+  both_ways: Measures,
   // Whether a held node had to move to its place, which makes `incoming` a new numbering too.
   incoming_moves: Bool = false,
 }
@@ -87,6 +95,7 @@ pub fn HeldComparison.get(self, method: HeldMethod) -> Measures {
     :piece_by_piece => @piece_by_piece
     :outward => @outward
     :inward => @inward
+    :both_ways => @both_ways
   }
 }
 
@@ -105,6 +114,6 @@ pub fn HeldComparison.winner(self, goal: Measure) -> HeldMethod {
   }
 
   best =
-    HeldMethod.all.min_by(method => rank(@get(method), goal)) else panic("there are six methods")
+    HeldMethod.all.min_by(method => rank(@get(method), goal)) else panic("there are seven methods")
   if @incoming_moves or @get(best).get(goal) < @incoming.get(goal) { best } else { :incoming }
 }

@@ -1,4 +1,4 @@
-// The outward and inward sweeps, which are breadth-first searches from a list of held nodes.
+// The outward, inward and both-ways sweeps, which are breadth-first searches from held nodes.
 //
 // They order the free nodes, by their numbers in the graph that's left. `whole` has the neighbors
 // in the whole graph, and `rest` those in what's left.
@@ -15,7 +15,8 @@ pub fn outward(whole: Adjacency, held: Held, rest: Adjacency, fallback: Ordering
   require fallback.size() == held.free.size
   claim has_each_node_once(result, held.free.size)
 
-  queue = search(whole, held, rest, held.first)
+  var queue = Queue(held.free.size)
+  queue.search(whole, held, rest, without_hubs(whole, held.first))
   queue.nodes + queue.unreached(fallback)
 }
 
@@ -25,45 +26,64 @@ pub fn inward(whole: Adjacency, held: Held, rest: Adjacency, fallback: Ordering)
   require fallback.size() == held.free.size
   claim has_each_node_once(result, held.free.size)
 
-  queue = search(whole, held, rest, held.last.reversed())
+  var queue = Queue(held.free.size)
+  queue.search(whole, held, rest, without_hubs(whole, held.last.reversed()))
   queue.unreached(fallback) + queue.nodes.reversed()
 }
 
-fn search(whole: Adjacency, held: Held, rest: Adjacency, roots: [Int]) -> Queue {
-  proved require whole.node_count() == held.node_count() and rest.node_count() == held.free.size
-  proved require are_nodes(roots, held.node_count())
-  claim result.is_queued.size == held.free.size
+// Sweeps away from the whole first list, and then finishes at the whole last list with the nodes
+// that are left. Those that neither reaches go between, in the fallback's order.
+pub fn both_ways(whole: Adjacency, held: Held, rest: Adjacency, fallback: Ordering) -> List<Int> {
+  require whole.node_count() == held.node_count(), rest.node_count() == held.free.size
+  require fallback.size() == held.free.size
+  claim has_each_node_once(result, held.free.size)
 
-  var queue = Queue { nodes: [], is_queued: List.filled(rest.node_count(), false) }
-  for root in roots {
-    // A hub's neighbors are all over the graph, so a sweep from there would have no direction.
-    if is_hub(whole, root) { continue }
-
-    // `whole` ranks them by all of their neighbors, and only the free ones count here.
-    free_neighbors = whole.neighbors(root).filter_map(node => held.free_numbers[node])
-    queue.add_new(free_neighbors.sorted_by(node => rest.rank(node)))
-  }
-
-  var next = 0
-  while next < queue.nodes.size {
-    decreases queue.is_queued.size - next
-
-    proof there_are_no_more_than_all(queue.nodes, queue.is_queued.size)
-    queue.add_new(rest.neighbors(queue.nodes[next]))
-    next += 1
-  }
-
-  queue
+  var queue = Queue(held.free.size)
+  queue.search(whole, held, rest, held.first)
+  from_first = queue.nodes.size
+  queue.search(whole, held, rest, held.last.reversed())
+  queue.nodes[..from_first] + queue.unreached(fallback) + queue.nodes[from_first..].reversed()
 }
 
-// The free nodes that a search has reached, in the order that it reached them.
+// A hub's neighbors may be all over the graph, and then a sweep from there has no direction.
+fn without_hubs(whole: Adjacency, nodes: [Int]) -> List<Int> {
+  nodes.filter(node => not is_hub(whole, node))
+}
+
+// The free nodes that the searches have reached, in the order that they reached them.
 type Queue { nodes: List<Int>, is_queued: List<Bool> }
   claim are_different_nodes(@nodes, @is_queued.size)
   claim every node, is_marked in @is_queued { is_marked == @nodes.has(node) }
 
+fn Queue.new(node_count: Size) -> Queue {
+  Queue { nodes: [], is_queued: List.filled(node_count, false) }
+}
+
+// Adds the free nodes that the roots lead to, unless an earlier search has reached them.
+fn Queue.search(edit self, whole: Adjacency, held: Held, rest: Adjacency, roots: [Int]) {
+  proved require whole.node_count() == held.node_count() and rest.node_count() == held.free.size
+  proved require are_nodes(roots, held.node_count()) and @is_queued.size == held.free.size
+  claim @is_queued.size == old @is_queued.size and @nodes.size >= old @nodes.size
+
+  var next = @nodes.size
+  for root in roots {
+    // `whole` ranks them by all of their neighbors, and only the free ones count here.
+    free_neighbors = whole.neighbors(root).filter_map(node => held.free_numbers[node])
+    @add_new(free_neighbors.sorted_by(node => rest.rank(node)))
+  }
+
+  while next < @nodes.size {
+    decreases @is_queued.size - next
+
+    proof there_are_no_more_than_all(@nodes, @is_queued.size)
+    @add_new(rest.neighbors(@nodes[next]))
+    next += 1
+  }
+}
+
 fn Queue.add_new(edit self, nodes: [Int]) {
   proved require are_nodes(nodes, @is_queued.size)
-  claim @is_queued.size == old @is_queued.size
+  claim @is_queued.size == old @is_queued.size and @nodes.size >= old @nodes.size
 
   for node in nodes {
     if @is_queued[node] { continue }

@@ -1,9 +1,9 @@
 import ../tests/samples
-import ./graph { Graph }
+import ./graph { Graph, Link }
 
-// Returns the outward and the inward ordering of the whole graph. The nodes that a sweep never
-// reaches go from the highest to the lowest.
-fn sweeps(graph: Graph, first: [Int], last: [Int]) -> (List<Int>, List<Int>) {
+// Returns the outward, the inward and the both-ways ordering of the whole graph. The nodes that a
+// sweep never reaches go from the highest to the lowest.
+fn sweeps(graph: Graph, first: [Int], last: [Int]) -> (List<Int>, List<Int>, List<Int>) {
   held = Held(graph.node_count, first, last)
   whole = Adjacency(graph)
   rest = Adjacency(held.free_graph(graph))
@@ -11,6 +11,7 @@ fn sweeps(graph: Graph, first: [Int], last: [Int]) -> (List<Int>, List<Int>) {
   (
     held.around(Ordering(outward(whole, held, rest, fallback))),
     held.around(Ordering(inward(whole, held, rest, fallback))),
+    held.around(Ordering(both_ways(whole, held, rest, fallback))),
   )
 }
 
@@ -30,7 +31,7 @@ test "only free neighbors count in a node's rank" {
   expect sweeps(graph, [0], [4, 5]).0 == [0, 2, 1, 3, 4, 5]
 }
 
-test "a held hub begins no sweep, even if most of its neighbors are held" {
+test "outward and inward leave out a held hub, even if most of its neighbors are held" {
   others = List.filled_by(13, index => index + 4)
   expect sweeps(samples.star(16), [0], others).0[..4] == [0, 3, 2, 1]
   expect sweeps(samples.star(15), [0], others[..12]).0[..4] == [0, 1, 2, 3]
@@ -39,4 +40,16 @@ test "a held hub begins no sweep, even if most of its neighbors are held" {
 
 test "a sweep goes through a free hub" {
   expect sweeps(samples.star(17), [17], []).0 == [17] + Ordering.identity(17).nodes
+}
+
+test "both ways sweeps from a held hub, in either list" {
+  graph = Graph(17, samples.star(16).links + [(1, 2)])
+  expect sweeps(graph, [0], []).2 == [0] + List.filled_by(14, index => index + 3) + [1, 2]
+  expect sweeps(graph, [], [0]).2 == [2, 1] + List.filled_by(14, index => 16 - index) + [0]
+}
+
+test "a piece that both lists reach goes with the first" {
+  links: List<Link> = [(0, 5), (1, 9), (2, 3), (2, 10), (3, 4), (3, 8)]
+  more: List<Link> = [(6, 7), (6, 8), (7, 9), (7, 10), (9, 10)]
+  expect sweeps(Graph(11, links + more), [5, 1], [7, 2]).2 == [5, 1, 0, 9, 10, 8, 4, 6, 3, 7, 2]
 }

@@ -13,7 +13,7 @@ test "the middle of a path is held last" {
   expect best.method == :inward and best.ordering.nodes == [4, 0, 3, 1, 2]
   expect best.measures == counts(2, 6, 3) and best.unmoved == counts(1, 4, 2)
   expect HeldMethod.all.map(method => best.comparison.get(method))
-    == List.filled(5, counts(3, 5, 3)) + [counts(2, 6, 3)]
+    == List.filled(5, counts(3, 5, 3)) + List.filled(2, counts(2, 6, 3))
 
   for_profile = reorder_holding(samples.path(5), :profile, last: [2])
   expect for_profile.method == :incoming and for_profile.ordering.nodes == [0, 1, 3, 4, 2]
@@ -30,7 +30,7 @@ test "every node may be held" {
   expect best.comparison.get(each(HeldMethod.all)) == counts(4, 6, 3)
 }
 
-test "the goal decides which of the six wins" {
+test "the goal decides which of the seven wins" {
   links: List<Link> = [
     (0, 5),
     (1, 9),
@@ -53,6 +53,7 @@ test "the goal decides which of the six wins" {
   expect best.method == method and best.ordering.nodes == nodes and best.measures == measures
   expect best.unmoved == counts(8, 29, 6) and best.comparison.incoming == counts(7, 24, 5)
   expect best.comparison.reverse_cuthill_mckee == counts(6, 21, 4)
+  expect best.comparison.both_ways == counts(6, 22, 5)
 }
 
 test "a node that isn't in the graph, or is listed twice, is refused" {
@@ -123,7 +124,7 @@ fn downward(from: Int, to: Int) -> List<Int> { List.filled_by(to - from, index =
 test "two separate paths are each turned round to their held ends" {
   paths = samples.side_by_side([samples.path(1000), samples.path(1000)])
   best = reorder_holding(paths, each(Measure.all), first: [999], last: [1000])
-  expect best.measures == counts(1, 1998, 2)
+  expect best.method == :both_ways and best.measures == counts(1, 1998, 2)
   expect best.ordering.nodes == downward(0, 1000) + downward(1000, 2000)
   expect best.comparison.inward == counts(999, 2995, 3)
 }
@@ -132,7 +133,7 @@ test "two separate meshes are each swept from their own interface" {
   upper = Set.of(numbers[..900])
   links = mesh_links(has_diagonals: true).filter(((a, b)) => upper.has(a) == upper.has(b))
   best = reorder_holding(Graph(1800, links), each(Measure.all), numbers[..30], numbers[1770..])
-  expect best.measures == counts(31, 53940, 32)
+  expect best.method == :both_ways and best.measures == counts(31, 53940, 32)
   expect best.ordering.nodes == numbers
   expect best.comparison.inward == counts(227, 61364, 59)
 }
@@ -142,12 +143,33 @@ test "a disc whose center is a hub, and is held last, goes ring by ring" {
   expect hubs(disc) == [0]
 
   best = reorder_holding(disc, each(Measure.all), last: [0])
-  expect best.measures == counts(16, 25389, 17)
+  expect best.method == :both_ways and best.measures == counts(16, 25389, 17)
   expect best.ordering.nodes == downward(0, 1601)
 }
 
 test "so does a disc that's numbered from its rim, whose center is held first" {
   disc = samples.disc(16, 100).renumbered(Ordering([0] + downward(1, 1601)))
   best = reorder_holding(disc, each(Measure.all), first: [0])
-  expect best.measures == counts(16, 25480, 17)
+  expect best.method == :both_ways and best.measures == counts(16, 25480, 17)
+}
+
+test "inward wins its tie with both ways, on a disc whose center isn't a hub" {
+  best = reorder_holding(samples.disc(15, 100), each(Measure.all), last: [0])
+  expect best.method == :inward and best.measures == counts(15, 22317, 16)
+  expect best.comparison.both_ways == best.measures
+}
+
+test "both ways puts the nodes that neither list reaches in the middle" {
+  graph = Graph(9, [(0, 1), (1, 2), (3, 4), (4, 5), (6, 8), (7, 8)])
+  best = reorder_holding(graph, each(Measure.all), first: [2], last: [3])
+  expect best.method == :both_ways and best.measures == counts(1, 6, 2)
+  expect best.ordering.nodes == [2, 1, 0, 6, 8, 7, 5, 4, 3]
+  expect best.comparison.inward == counts(2, 6, 2)
+}
+
+test "sweeping from a held ground node cuts the bandwidth, at the cost of the profile" {
+  graph = grounded(mesh_links(has_diagonals: false), 23)
+  best = reorder_holding(graph, :bandwidth, last: [1800])
+  expect best.method == :both_ways and best.measures == counts(596, 593454, 458)
+  expect best.unmoved.bandwidth == 1800
 }

@@ -182,22 +182,25 @@ pub fn hubs(graph: Graph) -> List<Int> {
   })
 }
 
-// The free nodes that a sweep from these held ones reaches, in order.
-fn reached_from(graph: Graph, free: [Int], roots: [Int]) -> List<Int> {
-  left_out = hubs(graph)
+// The free nodes that a sweep from these held ones reaches, in order. It skips those that are
+// placed.
+fn reached_from(graph: Graph, free: [Int], roots: [Int], placed: [Int] = []) -> List<Int> {
   free_neighbors =
     all_nodes(graph).map(node => linked_to(graph, node).keys().filter(other => free.has(other)))
-  var queue = roots.filter(node => not left_out.has(node)), next = 0
+  var queue = copy roots, next = 0
   while next < queue.size {
     ranks = free_neighbors[queue[next]].map(node => (free_neighbors[node].size, node))
-    for (_, node) in ranks.sorted() { queue.push_unique(node) }
+    for (_, node) in ranks.sorted() {
+      if not placed.has(node) { queue.push_unique(node) }
+    }
+
     next += 1
   }
 
   queue.filter(node => free.has(node))
 }
 
-// The six candidates, in the order in which they win a tie.
+// The seven candidates, in the order in which they win a tie.
 pub fn held_candidates(graph: Graph, goal: Measure, first: [Int], last: [Int]) -> List<List<Int>> {
   free = all_nodes(graph).filter(node => not first.has(node) and not last.has(node))
   rest = Graph(free.size, graph.links.filter_map(((a, b)) => (try free.find(a), try free.find(b))))
@@ -209,9 +212,14 @@ pub fn held_candidates(graph: Graph, goal: Measure, first: [Int], last: [Int]) -
     piece_by_piece(rest, goal),
   ].map(nodes => nodes.map(node => free[node]))
 
-  from_first = reached_from(graph, free, first)
-  from_last = reached_from(graph, free, last.reversed())
+  left_out = hubs(graph)
+  from_first = reached_from(graph, free, first.filter(node => not left_out.has(node)))
+  from_last = reached_from(graph, free, last.reversed().filter(node => not left_out.has(node)))
   outward = from_first + four[1].filter(node => not from_first.has(node))
   inward = four[1].filter(node => not from_last.has(node)) + from_last.reversed()
-  (four + [outward, inward]).map(nodes => first + nodes + last)
+
+  after_first = reached_from(graph, free, first)
+  before_last = reached_from(graph, free, last.reversed(), placed: after_first).reversed()
+  between = four[1].filter(node => not after_first.has(node) and not before_last.has(node))
+  (four + [outward, inward, after_first + between + before_last]).map(nodes => first + nodes + last)
 }

@@ -107,7 +107,7 @@ test "it loses that tie if the held nodes are at their end, but in another order
   expect best.comparison.incoming == counts(2, 4, 3)
 }
 
-test "profile chooses among six that a held ground node ties on bandwidth" {
+test "profile chooses among seven that a held ground node ties on bandwidth" {
   numbers = List.filled_by(1800, place => 1 + 77 * place % 1800)
   mesh = samples.grid(30, 60).links.map(((a, b)) => (numbers[a], numbers[b]))
   best = reorder_holding(Graph(1801, mesh + samples.star(1800).links), :bandwidth, last: [0])
@@ -134,12 +134,12 @@ test "the winner of four is the one that a plain version picks" (seed: u64, goal
   expect Int(compared.winner(goal)) == model.winner(drawn, goal, is_first_unchanged: true)
 }
 
-test "the winner of six is the one that a plain version picks" (
+test "the winner of seven is the one that a plain version picks" (
   seed: u64,
   goal: Measure,
   incoming_moves: Bool,
 ) {
-  drawn = drawn_counts(6, seed)
+  drawn = drawn_counts(7, seed)
   compared = HeldComparison {
     incoming: drawn[0],
     reverse_cuthill_mckee: drawn[1],
@@ -147,6 +147,7 @@ test "the winner of six is the one that a plain version picks" (
     piece_by_piece: drawn[3],
     outward: drawn[4],
     inward: drawn[5],
+    both_ways: drawn[6],
     incoming_moves,
   }
 
