@@ -24,6 +24,17 @@ fn check_path(goal: Measure) {
   }
 }
 
+// Only both ways turns each of the two paths round.
+fn check_two_paths(goal: Measure) {
+  half = size / 2
+  links = List.filled_by(size - 1, node => (node, node + 1)).filter(link => link.1 != half)
+  best = timed("two paths", Graph(size, links), goal, [half - 1], [half])
+  if best.method != :both_ways { panic("another method won") }
+  if best.measures != (Measures { bandwidth: 1, profile: 999_998, wavefront: 2 }) {
+    panic("the measures are wrong")
+  }
+}
+
 // Every held leaf is beside the hub, whose neighbors should only be read a few times in all.
 fn check_star() {
   star = Graph(size, List.filled_by(size - 1, leaf => (0, leaf + 1)))
@@ -40,6 +51,10 @@ fn check_star() {
 }
 
 fn main() {
-  for goal in Measure.all { check_path(goal) }
+  for goal in Measure.all {
+    check_path(goal)
+    check_two_paths(goal)
+  }
+
   check_star()
 }
