@@ -16,6 +16,7 @@
 10. The held nodes are exactly where I asked, in my order, and no other node is held, even if it's a hub.
 11. When I get a new numbering, no candidate that ties with it on my measure does better on the other two. For bandwidth, those are profile and then wavefront. For profile, they're wavefront and then bandwidth. For wavefront, they're profile and then bandwidth.
 12. The ordering, the method and the measures that I get all belong to the same candidate.
+13. My program can prove an ordering's size from the graph's, and a list's from the one that I rearranged, so it can be released under `must only panic explicitly`. That needs every `proved require` here to call only spec functions, all the way down.
 
 ## Other rules
 - The incoming order is the numbering that the graph came with: 0, 1, 2 and so on. When nodes are held, the incoming candidate has them in their places, and the free nodes from the lowest to the highest.

@@ -261,7 +261,7 @@ fn SevenCandidates.get(self, method: HeldMethod) -> read Ordering {
 
 // Orders the graph that's left in seven ways, and puts the held nodes around each.
 fn seven_candidates(graph: Graph, held: Held, goal: Measure) -> SevenCandidates {
-  proved require held.node_count() == graph.node_count
+  proved require held.free_numbers.size == graph.node_count
 
   spec left = held.free_graph(graph)
 

@@ -33,6 +33,11 @@ pub fn Adjacency.new(graph: Graph) -> Adjacency {
 
 pub fn Adjacency.node_count(self) -> Size { @starts.size - 1 }
 
+// The node count, for a `proved require` and the spec functions that it uses. If one of those
+// called an ordinary function, no program that reaches it could prove a guard by a claim
+// (test/release.sh).
+pub spec fn Adjacency.size(self) -> Int { @starts.size - 1 }
+
 pub spec fn Adjacency.joins(self, a: Int, b: Int) -> Bool {
   opaque
 

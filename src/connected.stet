@@ -4,7 +4,7 @@ import ./graph { are_nodes }
 
 pub spec fn is_piece(adjacency: Adjacency, nodes: [Int]) -> Bool {
   nodes.size > 0
-    and are_different_nodes(nodes, adjacency.node_count())
+    and are_different_nodes(nodes, adjacency.size())
     and is_connected(adjacency, nodes)
     and is_closed(adjacency, nodes)
 }
@@ -30,7 +30,7 @@ pub spec fn is_closed(adjacency: Adjacency, nodes: [Int]) -> Bool {
 }
 
 pub spec fn has_neighbors_of(adjacency: Adjacency, nodes: [Int], node: Int) -> Bool {
-  every other in 0..adjacency.node_count() {
+  every other in 0..adjacency.size() {
     if adjacency.joins(node, other) { nodes.has(other) }
   }
 }

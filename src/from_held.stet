@@ -61,8 +61,8 @@ fn Queue.new(node_count: Size) -> Queue {
 
 // Adds the free nodes that the roots lead to, unless an earlier search has reached them.
 fn Queue.search(edit self, whole: Adjacency, held: Held, rest: Adjacency, roots: [Int]) {
-  proved require whole.node_count() == held.node_count() and rest.node_count() == held.free.size
-  proved require are_nodes(roots, held.node_count()) and @is_queued.size == held.free.size
+  proved require whole.size() == held.free_numbers.size and rest.size() == held.free.size
+  proved require are_nodes(roots, held.free_numbers.size) and @is_queued.size == held.free.size
   claim @is_queued.size == old @is_queued.size and @nodes.size >= old @nodes.size
 
   var next = @nodes.size
@@ -94,7 +94,7 @@ fn Queue.add_new(edit self, nodes: [Int]) {
 
 // The nodes that aren't in the queue, in the given order.
 fn Queue.unreached(self, ordering: Ordering) -> List<Int> {
-  proved require ordering.size() == @is_queued.size
+  proved require ordering.nodes.size == @is_queued.size
   claim has_each_node_once(@nodes + result, ordering.size())
 
   others = ordering.nodes.filter(node => not @is_queued[node])

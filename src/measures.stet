@@ -60,8 +60,8 @@ pub fn measure_alone(adjacency: Adjacency, ordering: Ordering, from: Int, to: In
 
 // How far back the node at this position reaches, if the nodes before `from` are left out.
 fn reach_after(adjacency: Adjacency, ordering: Ordering, from: Int, position: Int) -> Int {
-  proved require ordering.size() == adjacency.node_count()
-    and 0 <= from <= position < ordering.size()
+  proved require ordering.nodes.size == adjacency.size()
+    and 0 <= from <= position < ordering.nodes.size
   claim 0 <= result <= position - from
   claim result == 0 or adjacency.joins(ordering.nodes[position], ordering.nodes[position - result])
   claim every earlier in from..position - result {

@@ -124,7 +124,7 @@ type Searcher { adjacency: read Adjacency, is_seen: List<Bool> }
   claim @is_seen.size == @adjacency.node_count() and every is_seen in @is_seen { not is_seen }
 
 fn Searcher.find_ends(edit self, first_try: Int) -> Piece {
-  proved require 0 <= first_try < @adjacency.node_count()
+  proved require 0 <= first_try < @adjacency.size()
   claim @adjacency == old @adjacency
   claim result.is_in(@adjacency) and result.from_end.nodes.has(first_try)
 
@@ -173,7 +173,7 @@ fn Searcher.best_from_far_side(edit self, near: Levels) -> Levels {
 }
 
 fn Searcher.levels_from(edit self, root: Int) -> Levels {
-  proved require 0 <= root < @adjacency.node_count()
+  proved require 0 <= root < @adjacency.size()
   claim @adjacency == old @adjacency
   claim is_piece(@adjacency, result.nodes) and result.root() == root
 

@@ -54,7 +54,7 @@ spec fn priority_limit(adjacency: Adjacency, states: [State]) -> Int {
 spec fn raises_by(adjacency: Adjacency, states: [State], node: Int) -> Int {
   claim result >= 0
 
-  if 0 <= node < min(states.size, adjacency.node_count()) and states[node].stage is not :unopened {
+  if 0 <= node < min(states.size, adjacency.size()) and states[node].stage is not :unopened {
     adjacency.degrees_below(node + 1) - adjacency.degrees_below(node) + 1
   } else {
     0
