@@ -1,7 +1,7 @@
 # Notes
 
 ## Open questions about the spec
-- Should the other measures also move a numbering that's already best on my measure? The ticket on ties speaks only of a *new* numbering, and SPEC.md and rule 4 say that mine comes back unchanged. So it stays, even if a candidate that ties with it is better on both of the others.
+None.
 
 ## Rules that must always hold
 1. No node is lost or repeated: an ordering has each node exactly once, whichever candidate it is.

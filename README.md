@@ -44,7 +44,7 @@ The last three put the pieces one after another, in the order of their lowest no
 The `comparison` has the three measures of every candidate, whether or not it won. Unlike the others' measures, those of `:piece_by_piece` depend on the measure that you chose, since that decides which order each piece takes.
 
 ## Ties
-If no candidate beats your numbering on your measure, you get it back unchanged, even if one that ties with it is better on the other two.
+If no candidate beats your numbering on your measure, you get it back unchanged, even if one that ties with it is better on the other two. The same goes when you [hold nodes](#holding-nodes-first-or-last) that are already in their places. **So a scrambled mesh whose ground node is already last can come back scrambled if you choose `:bandwidth`.** If that node is held last and is linked to all the others, every candidate has the same bandwidth. Choose `:profile` or `:wavefront` there.
 
 Otherwise you get a new numbering. If several candidates tie for best on your measure, the other two measures settle it:
 

@@ -173,3 +173,12 @@ test "sweeping from a held ground node cuts the bandwidth, at the cost of the pr
   expect best.method == :both_ways and best.measures == counts(596, 593454, 458)
   expect best.unmoved.bandwidth == 1800
 }
+
+test "a scrambled mesh whose ground node is already last comes back scrambled, for bandwidth" {
+  graph = grounded(mesh_links(has_diagonals: false), 1)
+  best = reorder_holding(graph, :bandwidth, last: [1800])
+  expect HeldMethod.all.all(method => best.comparison.get(method).bandwidth == 1800)
+  expect best.method == :incoming and best.measures == counts(1800, 1108115, 1005)
+  expect best.ordering == Ordering.identity(1801)
+  expect reorder_holding(graph, :profile, last: [1800]).measures == counts(1800, 47215, 32)
+}
