@@ -71,12 +71,15 @@ fn main() {
 
   // Node 0 is a ground node, which is linked to all 20 of the others.
   star = Graph(21, List.filled_by(20, leaf => (0, leaf + 1)))
-  grounded = neighbors.reorder_holding(star, :profile, last: neighbors.hubs(star))
-  Console.print("{grounded.unmoved.profile} to {grounded.measures.profile}")  // 210 to 20
+  held = neighbors.reorder_holding(star, :profile, last: neighbors.hubs(star))
+
+  // Holding the hubs can be worse than holding nothing, so try both, and keep the better.
+  plain = neighbors.reorder(star, :profile)
+  ordering =
+    if held.measures.profile <= plain.measures.profile { held.ordering } else { plain.ordering }
+  Console.print("{held.unmoved.profile} to {neighbors.measure(star, ordering).profile}")  // 210 to 20
 }
 ```
-
-`hubs` lists the nodes that may be worth holding. A hub has 16 neighbors or more, and over half of them have at most a quarter as many neighbors as it has. That's counted in the whole graph, and repeats and loops add nothing. A hub is only held if you put it in a list. **A held hub keeps the bandwidth large, so choose `:profile` or `:wavefront` when you hold one.**
 
 There are seven candidates, and their measures count the whole graph, with the held nodes and all their links. The best on your measure wins, and [ties](#ties) are settled as above, by this table's order if they're on all three measures. Your numbering only keeps a tie if it has the held nodes in their places. If it doesn't, `comparison.incoming_moves` is true, and `:incoming` is a new numbering like the other six.
 
@@ -88,6 +91,13 @@ There are seven candidates, and their measures count the whole graph, with the h
 | `:both_ways` | Makes outward's sweep from the whole first list, hubs included, and puts the nodes that it reaches right after that list. Then it makes inward's sweep from the whole last list, hubs included, over the free nodes that are still unplaced, and puts those in reverse right before that list. So a piece that both lists reach goes with the first. The nodes that neither reaches go between, in the reverse Cuthill-McKee candidate's order. |
 
 `unmoved` has the measures of your numbering as it came, to show what holding costs. If that numbering doesn't have the held nodes in their places, the result may be worse than it.
+
+### Which nodes to hold
+`hubs` lists the nodes that may be worth holding. A hub has 16 neighbors or more, and over half of them have at most a quarter as many neighbors as it has. That's counted in the whole graph, and repeats and loops add nothing. A hub is only held if you put it in a list. The list is only a hint:
+- **It can miss a node that's worth holding.** A ground node with ten links spread along a mesh of 2000 rows of 5 isn't a hub, yet it misleads both sweeps. Holding it last cuts the profile from 575224 to 59965.
+- **Holding the nodes that it lists can be worse than holding nothing, so compare the two.** Run `reorder` too, as the example does, since `unmoved` only measures the numbering that you came with. A tree whose root has 100 branches of 100 leaves gets a profile of 500051 with nothing held, and 510050 with its hubs, the branches, held last. Holding just the root, which isn't a hub, gives 20001.
+
+**A held hub whose neighbors are spread over the graph, as a ground node's are, keeps the bandwidth large, so choose `:profile` or `:wavefront` when you hold one.** A hub whose neighbors are close together needn't. A disc of 100 rings of 16 nodes, with its center held last, goes ring by ring, and gets a bandwidth of 16.
 
 ## The calls
 | Call | What it does |
@@ -108,7 +118,7 @@ There are seven candidates, and their measures count the whole graph, with the h
 
 A call panics if it's given an ordering whose size isn't that of the list or the graph, a negative size, or an index that's out of range.
 
-Both sweeps are heuristics, so an even better ordering may exist. On one core, `reorder` took about 1.5 seconds for a scrambled square mesh of a million nodes, 7 seconds for a million nodes with three million random links, and 0.4 seconds for a million nodes in 200,000 small pieces. `reorder_holding` can take up to about twice as long, and takes less when many nodes are held.
+Both sweeps are heuristics, so an even better ordering may exist. On a wide tree they can be far from the best: the tree under [Which nodes to hold](#which-nodes-to-hold) gets 25 times the profile that it needs, unless its root is held. On one core, `reorder` took about 1.5 seconds for a scrambled square mesh of a million nodes, 7 seconds for a million nodes with three million random links, and 0.4 seconds for a million nodes in 200,000 small pieces. `reorder_holding` can take up to about twice as long, and takes less when many nodes are held.
 
 ## What's proved
 The proofs assume that memory doesn't run out, and that Stet's standard library does what it claims.

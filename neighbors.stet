@@ -171,7 +171,8 @@ pub fn reorder_holding(graph: Graph, goal: Measure, first: [Int] = [], last: [In
 }
 
 // Lists the nodes that may be worth holding, lowest first. A hub has 16 neighbors or more, and over
-// half of them have at most a quarter as many neighbors as it has.
+// half of them have at most a quarter as many neighbors as it has. This can miss a node that's
+// worth holding, and holding these can be worse than holding nothing, so compare with `reorder`.
 pub fn hubs(graph: Graph) -> List<Int> {
   claim terminates
   claim never panics

@@ -182,3 +182,21 @@ test "a scrambled mesh whose ground node is already last comes back scrambled, f
   expect best.ordering == Ordering.identity(1801)
   expect reorder_holding(graph, :profile, last: [1800]).measures == counts(1800, 47215, 32)
 }
+
+test "holding a wide tree's hubs is worse than holding nothing, and its root is the one to hold" {
+  tree = Graph(10101, List.filled_by(10100, index => (index + 1, index / 100)))
+  expect hubs(tree) == List.filled_by(100, index => index + 1)
+  expect reorder(tree, :profile).measures == counts(9900, 500051, 100)
+  expect reorder_holding(tree, :profile, last: [0]).measures == counts(10001, 20001, 3)
+
+  best = reorder_holding(tree, :profile, last: hubs(tree))
+  expect best.method == :both_ways and best.measures == counts(10001, 510050, 101)
+}
+
+test "a ground node with ten links is worth holding, though it isn't a hub" {
+  strip = samples.grid(5, 2000).links.map(((a, b)) => (77 * a % 10000, 77 * b % 10000))
+  graph = Graph(10001, strip + List.filled_by(10, index => (10000, 77 * 1000 * index % 10000)))
+  expect hubs(graph) == []
+  expect reorder(graph, :profile).measures == counts(6011, 575224, 131)
+  expect reorder_holding(graph, :profile, last: [10000]).measures == counts(10000, 59965, 7)
+}
