@@ -116,7 +116,7 @@ There are seven candidates, and their measures count the whole graph, with the h
 | `ordering.inverse()` | Returns the ordering that undoes this one. |
 | `Ordering(nodes)`, `Ordering.identity(size)` | Make an ordering of your own. The first fails with `OrderingError` if a node is repeated or out of range. |
 
-A call panics if it's given an ordering whose size isn't that of the list or the graph, a negative size, or an index that's out of range.
+A call panics if it's given an ordering whose size isn't that of the list or the graph, a negative size, or an index that's out of range. A program that says `must only panic explicitly` can prove those sizes from the calls' claims, as in `neighbors.sloan(graph).arrange(items)` given `require items.size == graph.node_count`. Its first release may take up to about a minute, as it proves the claims that it relies on.
 
 Both sweeps are heuristics, so an even better ordering may exist. On a wide tree they can be far from the best: the tree under [Which nodes to hold](#which-nodes-to-hold) gets 25 times the profile that it needs, unless its root is held. On one core, `reorder` took about 1.5 seconds for a scrambled square mesh of a million nodes, 7 seconds for a million nodes with three million random links, and 0.4 seconds for a million nodes in 200,000 small pieces. `reorder_holding` can take up to about twice as long, and takes less when many nodes are held.
 
@@ -129,8 +129,8 @@ The proofs assume that memory doesn't run out, and that Stet's standard library 
 - Every measure that's reported equals a direct recount from the links that you gave (src/recount.stet).
 - `reorder` returns one of its four candidates, and none of them is better on your measure. Unless it's strictly better than the incoming order on that measure, it leaves every node where it was.
 - Inside the piece-by-piece ordering, no piece does worse on your measure than it would in its own order or in either sweep's, by a direct recount of that piece alone. Which order it takes on a tie is only tested.
-- `reorder_holding` has the held nodes exactly where you asked, in your order. It returns one of its six candidates, and none of them is better on your measure. If your numbering has the held nodes in their places, it leaves every node where it was, unless it's strictly better than that numbering on your measure.
-- When you hold nodes, the first four candidates order the free nodes just as they would if the held nodes and their links weren't in the graph. Outward and inward place each free node once, but the order that they choose is only tested.
+- `reorder_holding` has the held nodes exactly where you asked, in your order, and every node exactly once, in each of its candidates. It returns one of its seven candidates, and none of them is better on your measure. If your numbering has the held nodes in their places, it leaves every node where it was, unless it's strictly better than that numbering on your measure.
+- When you hold nodes, the first four candidates order the free nodes just as they would if the held nodes and their links weren't in the graph. Outward, inward and both ways place each free node once, but the order that they choose is only tested.
 - When `reorder` or `reorder_holding` gives you a new numbering, no candidate that ties with it on your measure does better on the other two, taken in the order under [Ties](#ties), and no earlier candidate ties with it on all three. So no candidate is as good on every measure and better on one.
 - The ordering, the method and the measures that either call returns all belong to the same candidate.
 - Finding a piece's pair takes at most 110 breadth-first searches, whatever its size or shape.
@@ -147,9 +147,11 @@ The generated graphs have up to 24 nodes with any links, up to 200 in six shapes
 - Which pair is chosen in each piece, and the order of the pieces. That's compared with a plain version too, and the search's rules have small examples.
 - Each of a pair's nodes is as far from the other as any node is, and the way that the links are listed makes no difference. Those two are tested on the graphs of up to 24 nodes. In the rare piece where the search stops at its limit of 20 moves, only one of the pair is the farthest from the other.
 - Within a piece, its own order wins a tie with either sweep's, and reverse Cuthill-McKee wins a tie with Sloan's. The piece-by-piece ordering is compared with a plain version, whether or not it wins.
-- Which nodes are hubs, and the order that outward and inward give the free nodes. The hubs and all six candidates are compared with plain versions.
+- Which nodes are hubs, and the order that outward, inward and both ways give the free nodes. The hubs and all seven candidates are compared with plain versions.
+- Scrambled strips that are held by their ends do as well as they would row by row, and a layered graph that's held by its center gets a bandwidth of under two layers, even if the center is a hub (tests/held_shapes.tests).
 - With nothing held, `reorder_holding` gives the ordering, the method and the measures that `reorder` does.
 - On eight shapes of a million nodes, the bandwidth, the profile and the wavefront stay within limits, and equal a recount (test/large.stet).
 - A million nodes in 200,000 pieces get the right piece-by-piece ordering within 10 seconds (test/many_pieces.stet).
-- A path and a star of a million nodes, with half of them held, are reordered within 10 seconds (test/many_held.stet).
+- A path and a star of a million nodes, with half of them held, are reordered within 10 seconds. So are two paths of 500,000 nodes, with an end of each held (test/many_held.stet).
 - A graph that could keep the search for a pair going isn't much slower than one that can't (test/long_search.stet).
+- Separate programs that must only panic explicitly are released, whichever call their ordering comes from (test/release.sh).
