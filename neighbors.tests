@@ -59,9 +59,7 @@ test "the best ordering keeps the rules, by a recount" (sketch: Sketch, goal: Me
 
 test "it doesn't matter how the links are listed" (sketch: Sketch, goal: Measure, seed: u64) {
   graph = sketch.graph()
-  loops = model.all_nodes(graph).filter(node => node % 2 == 0).map(node => (node, node))
-  links = graph.links.map(((a, b)) => (b, a)) + loops + graph.links.first_items(3)
-  relisted = Graph(graph.node_count, samples.shuffled(links.size, seed).arrange(links))
+  relisted = samples.relisted(graph, repeats: graph.links.first_items(3), seed: seed)
   expect reorder(relisted, goal) == reorder(graph, goal)
 }
 
@@ -151,9 +149,7 @@ test "a numbering with the held nodes in place only changes for the better" (
 test "holding doesn't depend on how the links are listed" (seed: u64, goal: Measure) {
   graph = samples.with_busy_nodes(samples.mixed_parts(seed), seed)
   (first, last) = samples.held_lists(graph.node_count, hubs(graph), seed)
-  loops = model.all_nodes(graph).filter(node => node % 2 == 0).map(node => (node, node))
-  links = graph.links.map(((a, b)) => (b, a)) + loops + graph.links.last_items(20)
-  relisted = Graph(graph.node_count, samples.shuffled(links.size, seed).arrange(links))
+  relisted = samples.relisted(graph, repeats: graph.links.last_items(20), seed: seed)
   expect reorder_holding(relisted, goal, first, last) == reorder_holding(graph, goal, first, last)
 }
 

@@ -49,7 +49,5 @@ test "both ways sweeps from a held hub, in either list" {
 }
 
 test "a piece that both lists reach goes with the first" {
-  links: List<Link> = [(0, 5), (1, 9), (2, 3), (2, 10), (3, 4), (3, 8)]
-  more: List<Link> = [(6, 7), (6, 8), (7, 9), (7, 10), (9, 10)]
-  expect sweeps(Graph(11, links + more), [5, 1], [7, 2]).2 == [5, 1, 0, 9, 10, 8, 4, 6, 3, 7, 2]
+  expect sweeps(samples.shared_piece(), [5, 1], [7, 2]).2 == [5, 1, 0, 9, 10, 8, 4, 6, 3, 7, 2]
 }

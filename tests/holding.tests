@@ -2,11 +2,7 @@
 import ../neighbors {
   Graph, HeldMethod, Link, Measure, Measures, Ordering, hubs, reorder, reorder_holding,
 }
-import ./samples
-
-fn counts(bandwidth: Int, profile: Int, wavefront: Int) -> Measures {
-  Measures { bandwidth, profile, wavefront }
-}
+import ./samples { counts, mesh_numbers }
 
 test "the middle of a path is held last" {
   best = reorder_holding(samples.path(5), :bandwidth, last: [2])
@@ -31,25 +27,12 @@ test "every node may be held" {
 }
 
 test "the goal decides which of the seven wins" {
-  links: List<Link> = [
-    (0, 5),
-    (1, 9),
-    (2, 3),
-    (2, 10),
-    (3, 4),
-    (3, 8),
-    (6, 7),
-    (6, 8),
-    (7, 9),
-    (7, 10),
-    (9, 10),
-  ]
   (goal, method, nodes, measures) = each(
     (Measure.bandwidth, HeldMethod.inward, [5, 1, 0, 8, 4, 9, 6, 3, 10, 7, 2], counts(4, 23, 5)),
     (Measure.profile, HeldMethod.outward, [5, 1, 0, 9, 10, 4, 3, 8, 6, 7, 2], counts(6, 20, 4)),
     (Measure.wavefront, HeldMethod.outward, [5, 1, 0, 9, 10, 4, 3, 8, 6, 7, 2], counts(6, 20, 4)),
   )
-  best = reorder_holding(Graph(11, links), goal, first: [5, 1], last: [7, 2])
+  best = reorder_holding(samples.shared_piece(), goal, first: [5, 1], last: [7, 2])
   expect best.method == method and best.ordering.nodes == nodes and best.measures == measures
   expect best.unmoved == counts(8, 29, 6) and best.comparison.incoming == counts(7, 24, 5)
   expect best.comparison.reverse_cuthill_mckee == counts(6, 21, 4)
@@ -70,47 +53,34 @@ test "a graph with no nodes gets an answer" {
   expect best.comparison.get(each(HeldMethod.all)) == counts(0, 0, 0)
 }
 
-// A mesh of 60 rows of 30 has these numbers at its places, row by row.
-const numbers: List<Int> = List.filled_by(1800, place => 77 * place % 1800)
-
-fn mesh_links(has_diagonals: Bool) -> List<Link> {
-  var links = samples.grid(30, 60).links
-  for place in 30..1800 {
-    if has_diagonals and place % 30 > 0 {
-      links.extend([(place, place - 31), (place - 1, place - 30)])
-    }
-  }
-
-  links.map(((a, b)) => (numbers[a], numbers[b]))
-}
-
-// Adds node 1800, which is linked to the places 0, step, 2 * step and so on.
-fn grounded(links: [Link], step: Int) -> Graph {
-  Graph(1801, links + List.filled_by(1800.ceil_div(step), index => (1800, numbers[index * step])))
+// Adds node 1800 to the scrambled mesh, and links it to the places 0, step, 2 * step and so on.
+fn grounded_mesh(has_diagonals: Bool, step: Int) -> Graph {
+  to_ground = List.filled_by(1800.ceil_div(step), index => (1800, mesh_numbers[index * step]))
+  Graph(1801, samples.scrambled_mesh(has_diagonals).links + to_ground)
 }
 
 test "a scrambled mesh is swept in to its interface, row by row" {
-  mesh = Graph(1800, mesh_links(has_diagonals: true))
+  mesh = samples.scrambled_mesh(has_diagonals: true)
   goal = each(Measure.all)
-  best = reorder_holding(mesh, goal, last: numbers[1770..])
+  best = reorder_holding(mesh, goal, last: mesh_numbers[1770..])
   expect best.method == :inward and best.measures == counts(31, 54840, 32)
-  expect best.ordering.nodes == numbers
+  expect best.ordering.nodes == mesh_numbers
 
-  both = reorder_holding(mesh, goal, first: numbers[..30], last: numbers[1770..])
-  expect both.method == :outward and both.ordering.nodes == numbers
+  both = reorder_holding(mesh, goal, first: mesh_numbers[..30], last: mesh_numbers[1770..])
+  expect both.method == :outward and both.ordering.nodes == mesh_numbers
   expect both.comparison.inward == both.measures
 }
 
 test "a ground node that's held after the interface doesn't mislead the sweep" {
-  graph = grounded(mesh_links(has_diagonals: true), 19)
+  graph = grounded_mesh(has_diagonals: true, step: 19)
   expect hubs(graph) == [1800]
 
-  best = reorder_holding(graph, :profile, last: numbers[1770..] + [1800])
+  best = reorder_holding(graph, :profile, last: mesh_numbers[1770..] + [1800])
   expect best.method == :inward and best.measures == counts(1800, 56640, 33)
 }
 
 test "holding a ground node last cuts the profile to about a third" {
-  graph = grounded(mesh_links(has_diagonals: false), 23)
+  graph = grounded_mesh(has_diagonals: false, step: 23)
   expect hubs(graph) == [1800]
   expect reorder(graph, :profile).measures.profile == 132602
 
@@ -130,11 +100,12 @@ test "two separate paths are each turned round to their held ends" {
 }
 
 test "two separate meshes are each swept from their own interface" {
-  upper = Set.of(numbers[..900])
-  links = mesh_links(has_diagonals: true).filter(((a, b)) => upper.has(a) == upper.has(b))
-  best = reorder_holding(Graph(1800, links), each(Measure.all), numbers[..30], numbers[1770..])
+  upper = Set.of(mesh_numbers[..900])
+  mesh = samples.scrambled_mesh(has_diagonals: true)
+  halves = Graph(1800, mesh.links.filter(((a, b)) => upper.has(a) == upper.has(b)))
+  best = reorder_holding(halves, each(Measure.all), mesh_numbers[..30], mesh_numbers[1770..])
   expect best.method == :both_ways and best.measures == counts(31, 53940, 32)
-  expect best.ordering.nodes == numbers
+  expect best.ordering.nodes == mesh_numbers
   expect best.comparison.inward == counts(227, 61364, 59)
 }
 
@@ -168,14 +139,14 @@ test "both ways puts the nodes that neither list reaches in the middle" {
 }
 
 test "sweeping from a held ground node cuts the bandwidth, at the cost of the profile" {
-  graph = grounded(mesh_links(has_diagonals: false), 23)
+  graph = grounded_mesh(has_diagonals: false, step: 23)
   best = reorder_holding(graph, :bandwidth, last: [1800])
   expect best.method == :both_ways and best.measures == counts(596, 593454, 458)
   expect best.unmoved.bandwidth == 1800
 }
 
 test "a scrambled mesh whose ground node is already last comes back scrambled, for bandwidth" {
-  graph = grounded(mesh_links(has_diagonals: false), 1)
+  graph = grounded_mesh(has_diagonals: false, step: 1)
   best = reorder_holding(graph, :bandwidth, last: [1800])
   expect HeldMethod.all.all(method => best.comparison.get(method).bandwidth == 1800)
   expect best.method == :incoming and best.measures == counts(1800, 1108115, 1005)

@@ -1,10 +1,7 @@
 // Examples of letting each piece have the order that suits it.
 import ../neighbors { Graph, Link, Measure, Measures, Method, reorder }
 import ./model
-
-fn counts(bandwidth: Int, profile: Int, wavefront: Int) -> Measures {
-  Measures { bandwidth, profile, wavefront }
-}
+import ./samples { counts }
 
 const star: List<Link> = [(2, 0), (2, 1), (2, 3), (2, 4)]
 const scrambled_path: List<Link> = [(5, 8), (8, 6), (6, 9), (9, 7)]
@@ -55,18 +52,9 @@ test "two pieces can take different sweeps" {
   expect best.ordering.nodes == [3, 2, 0, 4, 1, 5, 12, 10, 7, 6, 8, 11, 9]
 }
 
-// The mesh has 60 rows of 30 nodes, with diagonals. The cable is 1800, 1850, 1801, 1851 and so on.
+// The cable is 1800, 1850, 1801, 1851 and so on.
 fn mesh_beside_cable() -> Graph {
-  var links = List<Link>()
-  for node in 0..1800 {
-    column = node % 30
-    if column > 0 { links.push((node - 1, node)) }
-    if node < 30 { continue }
-    links.push((node - 30, node))
-    if column > 0 { links.push((node - 31, node)) }
-    if column < 29 { links.push((node - 29, node)) }
-  }
-
+  var links = samples.mesh(has_diagonals: true).links
   cable = List.filled_by(100, step => 1800 + step / 2 + step % 2 * 50)
   for step in 1..100 { links.push((cable[step - 1], cable[step])) }
   Graph(1900, links)

@@ -1,6 +1,10 @@
-// Graphs and orderings for the tests to use.
+// Graphs, orderings and measures for the tests to use.
 import random
-import ../neighbors { Graph, Link, Ordering }
+import ../neighbors { Graph, Link, Measures, Ordering }
+
+pub fn counts(bandwidth: Int, profile: Int, wavefront: Int) -> Measures {
+  Measures { bandwidth, profile, wavefront }
+}
 
 // With so few nodes, generated links often form cycles, repeats, loops and separate pieces.
 pub type NodeCount = Int where 0 <= it <= 24
@@ -57,6 +61,32 @@ pub fn grid(width: Size, height: Size) -> Graph {
   Graph(width * height, links)
 }
 
+// A grid of 60 rows of 30. The diagonals join the opposite corners of each square.
+pub fn mesh(has_diagonals: Bool) -> Graph {
+  var links = grid(30, 60).links
+  for place in 30..1800 {
+    if has_diagonals and place % 30 > 0 {
+      links.extend([(place, place - 31), (place - 1, place - 30)])
+    }
+  }
+
+  Graph(1800, links)
+}
+
+// The scrambled mesh has these numbers at its places, row by row.
+pub const mesh_numbers: List<Int> = List.filled_by(1800, place => 77 * place % 1800)
+
+pub fn scrambled_mesh(has_diagonals: Bool) -> Graph {
+  Graph(1800, mesh(has_diagonals).links.map(((a, b)) => (mesh_numbers[a], mesh_numbers[b])))
+}
+
+// If 5 and 1 are held first, and 7 and 2 last, both lists reach the piece that has 9 and 10.
+pub fn shared_piece() -> Graph {
+  links: List<Link> = [(0, 5), (1, 9), (2, 3), (2, 10), (3, 4), (3, 8)]
+  more: List<Link> = [(6, 7), (6, 8), (7, 9), (7, 10), (9, 10)]
+  Graph(11, links + more)
+}
+
 // Node 0 is the hub.
 pub fn star(leaves: Size) -> Graph {
   Graph(leaves + 1, List.filled_by(leaves, leaf => (0, leaf + 1)))
@@ -64,6 +94,13 @@ pub fn star(leaves: Size) -> Graph {
 
 pub fn scrambled(graph: Graph, seed: u64) -> Graph {
   graph.renumbered(shuffled(graph.node_count, seed))
+}
+
+// The same graph, with its links turned round and shuffled, and some loops and repeats among them.
+pub fn relisted(graph: Graph, repeats: [Link], seed: u64) -> Graph {
+  loops = List.filled_by(graph.node_count.ceil_div(2), index => (2 * index, 2 * index))
+  links = graph.links.map(((a, b)) => (b, a)) + loops + repeats
+  Graph(graph.node_count, shuffled(links.size, seed).arrange(links))
 }
 
 // A Sketch seldom has several pieces that want different orders. This has up to six parts, whose

@@ -4,11 +4,7 @@ import ../neighbors {
   Comparison, Graph, HeldComparison, HeldMethod, Link, Measure, Measures, reorder, reorder_holding,
 }
 import ./model
-import ./samples
-
-fn counts(bandwidth: Int, profile: Int, wavefront: Int) -> Measures {
-  Measures { bandwidth, profile, wavefront }
-}
+import ./samples { counts }
 
 const tree: List<Link> = [(0, 5), (1, 3), (1, 6), (2, 4), (3, 4), (3, 5)]
 
@@ -108,8 +104,7 @@ test "it loses that tie if the held nodes are at their end, but in another order
 }
 
 test "profile chooses among seven that a held ground node ties on bandwidth" {
-  numbers = List.filled_by(1800, place => 1 + 77 * place % 1800)
-  mesh = samples.grid(30, 60).links.map(((a, b)) => (numbers[a], numbers[b]))
+  mesh = samples.scrambled_mesh(has_diagonals: false).links.map(((a, b)) => (a + 1, b + 1))
   best = reorder_holding(Graph(1801, mesh + samples.star(1800).links), :bandwidth, last: [0])
   expect HeldMethod.all.all(method => best.comparison.get(method).bandwidth == 1800)
   expect best.method == :sloan and best.measures == counts(1800, 47215, 32)
