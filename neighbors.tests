@@ -57,6 +57,23 @@ test "the best ordering keeps the rules, by a recount" (sketch: Sketch, goal: Me
   expect (best.ordering.nodes == unchanged) == (best.measures.get(goal) == counts[0].get(goal))
 }
 
+test "the best ordering is the one that a recount picks" (recipe: Recipe, goal: Measure) {
+  graph = recipe.graph()
+  candidates = [
+    model.all_nodes(graph),
+    reverse_cuthill_mckee(graph).nodes,
+    sloan(graph).nodes,
+    model.piece_by_piece(graph, goal),
+  ]
+  counts = candidates.map(nodes => model.recount(graph, nodes))
+  winner = model.winner(counts, goal, is_first_unchanged: true)
+
+  best = reorder(graph, goal)
+  expect Int(best.method) == winner
+  expect best.ordering.nodes == candidates[winner] and best.measures == counts[winner]
+  expect Method.all.map(method => best.comparison.get(method)) == counts
+}
+
 test "it doesn't matter how the links are listed" (sketch: Sketch, goal: Measure, seed: u64) {
   graph = sketch.graph()
   relisted = samples.relisted(graph, repeats: graph.links.first_items(3), seed: seed)

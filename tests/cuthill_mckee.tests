@@ -1,6 +1,6 @@
 import ../neighbors { Graph, distant_pairs, measure, reverse_cuthill_mckee }
 import ./model
-import ./samples { Sketch }
+import ./samples { Recipe, Sketch }
 
 expect reverse_cuthill_mckee(Graph(0, [])).nodes.is_empty()
 expect reverse_cuthill_mckee(samples.grid(3, 2)).nodes == [0, 3, 1, 4, 2, 5]
@@ -19,8 +19,15 @@ test "a scrambled grid's bandwidth is within one of its short side" (seed: u64) 
   expect 5 <= measure(grid, reverse_cuthill_mckee(grid)).bandwidth <= 6
 }
 
-test "it matches the textbook's version" (sketch: Sketch) {
-  graph = sketch.graph()
+fn expect_textbook_order(graph: Graph) {
   expected = distant_pairs(graph).flat_map(((_, end)) => model.reverse_cuthill_mckee(graph, end))
   expect reverse_cuthill_mckee(graph).nodes == expected
+}
+
+test "it matches the textbook's version, on small graphs" (sketch: Sketch) {
+  expect_textbook_order(sketch.graph())
+}
+
+test "it matches the textbook's version, on larger graphs" (recipe: Recipe) {
+  expect_textbook_order(recipe.graph())
 }

@@ -1,6 +1,6 @@
 import ../neighbors { Graph, Link, distant_pairs }
 import ./model
-import ./samples { Sketch }
+import ./samples { Recipe, Sketch }
 import ./tailed_ring { ring_with_growing_tails }
 
 fn ring(nodes: [Int]) -> List<Link> {
@@ -82,9 +82,14 @@ test "of the far nodes with one degree, the lowest is tried, though it's reached
   expect distant_pairs(fork) == [(4, 5)]
 }
 
-test "the pairs are those that a plain search chooses" (sketch: Sketch) {
-  graph = sketch.graph()
-  expect distant_pairs(graph) == model.distant_pairs(graph)
+fn expect_plain_pairs(graph: Graph) { expect distant_pairs(graph) == model.distant_pairs(graph) }
+
+test "the pairs are those that a plain search chooses, on small graphs" (sketch: Sketch) {
+  expect_plain_pairs(sketch.graph())
+}
+
+test "the pairs are those that a plain search chooses, on larger graphs" (recipe: Recipe) {
+  expect_plain_pairs(recipe.graph())
 }
 
 test "each piece has one pair, and each of the two is as far as can be from the other" (

@@ -1,6 +1,6 @@
 import ../neighbors { Graph, Measures, distant_pairs, measure, sloan }
 import ./model
-import ./samples { Sketch }
+import ./samples { Recipe, Sketch }
 
 expect sloan(Graph(0, [])).nodes.is_empty()
 
@@ -22,8 +22,15 @@ test "a scrambled grid is swept along its length" (seed: u64) {
   expect measure(grid, sloan(grid)).wavefront == 6
 }
 
-test "it matches a version that has no queue" (sketch: Sketch) {
-  graph = sketch.graph()
+fn expect_plain_order(graph: Graph) {
   expected = distant_pairs(graph).flat_map(((start, end)) => model.sloan(graph, start, end))
   expect sloan(graph).nodes == expected
+}
+
+test "it matches a version that has no queue, on small graphs" (sketch: Sketch) {
+  expect_plain_order(sketch.graph())
+}
+
+test "it matches a version that has no queue, on larger graphs" (recipe: Recipe) {
+  expect_plain_order(recipe.graph())
 }
