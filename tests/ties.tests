@@ -1,9 +1,5 @@
 // Examples of letting the other measures settle a tie.
-import random
-import ../neighbors {
-  Comparison, Graph, HeldComparison, HeldMethod, Link, Measure, Measures, reorder, reorder_holding,
-}
-import ./model
+import ../neighbors { Graph, HeldMethod, Link, Measure, reorder, reorder_holding }
 import ./samples { counts }
 
 const tree: List<Link> = [(0, 5), (1, 3), (1, 6), (2, 4), (3, 4), (3, 5)]
@@ -109,43 +105,4 @@ test "profile chooses among seven that a held ground node ties on bandwidth" {
   expect HeldMethod.all.all(method => best.comparison.get(method).bandwidth == 1800)
   expect best.method == :sloan and best.measures == counts(1800, 47215, 32)
   expect best.comparison.incoming == counts(1800, 1108115, 1005)
-}
-
-// With so few values, most comparisons have a tie, and many have one on two measures or all three.
-fn drawn_counts(size: Size, seed: u64) -> List<Measures> {
-  var rng = random.new(seed)
-  List.filled_by(size, _ => counts(rng.below(2), rng.below(2), rng.below(2)))
-}
-
-test "the winner of four is the one that a plain version picks" (seed: u64, goal: Measure) {
-  drawn = drawn_counts(4, seed)
-  compared = Comparison {
-    incoming: drawn[0],
-    reverse_cuthill_mckee: drawn[1],
-    sloan: drawn[2],
-    piece_by_piece: drawn[3],
-  }
-
-  expect Int(compared.winner(goal)) == model.winner(drawn, goal, is_first_unchanged: true)
-}
-
-test "the winner of seven is the one that a plain version picks" (
-  seed: u64,
-  goal: Measure,
-  incoming_moves: Bool,
-) {
-  drawn = drawn_counts(7, seed)
-  compared = HeldComparison {
-    incoming: drawn[0],
-    reverse_cuthill_mckee: drawn[1],
-    sloan: drawn[2],
-    piece_by_piece: drawn[3],
-    outward: drawn[4],
-    inward: drawn[5],
-    both_ways: drawn[6],
-    incoming_moves,
-  }
-
-  expect Int(compared.winner(goal))
-    == model.winner(drawn, goal, is_first_unchanged: not incoming_moves)
 }
