@@ -38,6 +38,21 @@ test "piece by piece wins if it's smallest, and loses any tie on all three measu
   expect winner_on_profile(2, 2, 1, piece_by_piece: 1) == :sloan
 }
 
+test "the incoming order keeps a tie on the goal, unless the caller says that it moves" {
+  compared = HeldComparison {
+    incoming: counts(2, 4, 3),
+    reverse_cuthill_mckee: counts(2, 4, 3),
+    sloan: counts(2, 4, 3),
+    piece_by_piece: counts(2, 4, 3),
+    outward: counts(2, 4, 3),
+    inward: counts(2, 3, 2),
+    both_ways: counts(2, 3, 2),
+  }
+
+  expect compared.winner(:bandwidth) == :incoming
+  expect HeldComparison { ..compared, incoming_moves: true }.winner(:bandwidth) == :inward
+}
+
 // With so few values, most comparisons have a tie, and many have one on two measures or all three.
 fn drawn_counts(size: Size, seed: u64) -> List<Measures> {
   var rng = random.new(seed)

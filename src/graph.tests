@@ -6,6 +6,10 @@ test "a link to a node that doesn't exist is refused" {
     == "link 1 names node 3, which isn't in the graph"
 }
 
+test "the earliest of several bad links is the one that's refused" {
+  expect Graph(3, [(0, 1), (7, -1), (3, 0)]) fails NoSuchNode { link_index: 1, node: 7 }
+}
+
 test "renumbering keeps every link in its place, even a repeat or a loop" {
   graph = Graph(3, [(0, 2), (2, 0), (1, 1), (0, 2)])
   ordering = Ordering([2, 0, 1])

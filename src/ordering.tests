@@ -11,6 +11,11 @@ test "a list that isn't an ordering is refused, with the node at fault" {
   expect "{OrderingError.repeated(1)}" == "node 1 is in the ordering twice"
 }
 
+test "the earliest of several faults is the one that's refused" {
+  expect Ordering([1, 1, 5]) fails :repeated(1)
+  expect Ordering([5, 1, 1]) fails :out_of_range(5)
+}
+
 test "each item moves to its node's position, and back" {
   ordering = Ordering([2, 0, 1])
   expect ordering.arrange(["a", "b", "c"]) == ["c", "a", "b"]

@@ -20,6 +20,19 @@ test "no node moves if the held ones are in their places, and nothing does bette
   expect best.method == :incoming and best.ordering.nodes == [0, 1, 2, 3, 4]
 }
 
+test "the incoming candidate only moves if a held node isn't in its place" {
+  goal = each(Measure.all)
+  in_place = reorder_holding(samples.path(5), goal, first: [0], last: [4])
+  expect not in_place.comparison.incoming_moves and in_place.ordering == Ordering.identity(5)
+
+  turned = reorder_holding(samples.path(5), goal, first: [4], last: [0])
+  expect turned.comparison.incoming_moves
+  expect turned.method == :outward and turned.ordering.nodes == [4, 3, 2, 1, 0]
+  expect turned.measures == counts(1, 4, 2) and turned.unmoved == counts(1, 4, 2)
+  expect turned.comparison.inward == counts(1, 4, 2)
+  expect turned.comparison.both_ways == counts(1, 4, 2)
+}
+
 test "every node may be held" {
   best = reorder_holding(samples.path(5), each(Measure.all), first: [4, 0], last: [2, 1, 3])
   expect best.method == :incoming and best.ordering.nodes == [4, 0, 2, 1, 3]
@@ -37,6 +50,27 @@ test "the goal decides which of the seven wins" {
   expect best.unmoved == counts(8, 29, 6) and best.comparison.incoming == counts(7, 24, 5)
   expect best.comparison.reverse_cuthill_mckee == counts(6, 21, 4)
   expect best.comparison.both_ways == counts(6, 22, 5)
+}
+
+test "piece by piece can win when a node is held" {
+  graph = Graph(11, [(0, 2), (1, 2), (2, 3), (2, 4), (5, 8), (6, 8), (6, 9), (7, 9), (0, 10)])
+  best = reorder_holding(graph, :bandwidth, first: [10])
+  expect best.method == :piece_by_piece and best.unmoved == counts(10, 21, 4)
+  expect best.ordering.nodes == [10, 0, 1, 2, 3, 4, 5, 8, 6, 9, 7]
+  expect HeldMethod.all.map(method => best.comparison.get(method)) == [
+    counts(3, 12, 3),
+    counts(3, 11, 3),
+    counts(3, 9, 2),
+    counts(2, 10, 3),
+    counts(3, 12, 4),
+    counts(3, 11, 3),
+    counts(3, 12, 4),
+  ]
+  expect best.comparison.winner(:profile) == :sloan
+
+  other = reorder_holding(graph, each(Measure.profile, Measure.wavefront), first: [10])
+  expect other.method == :sloan and other.measures == counts(3, 9, 2)
+  expect other.ordering.nodes == [10, 0, 3, 4, 2, 1, 5, 8, 6, 9, 7]
 }
 
 test "a node that isn't in the graph, or is listed twice, is refused" {
@@ -122,6 +156,17 @@ test "so does a disc that's numbered from its rim, whose center is held first" {
   disc = samples.disc(16, 100).renumbered(Ordering([0] + downward(1, 1601)))
   best = reorder_holding(disc, each(Measure.all), first: [0])
   expect best.method == :both_ways and best.measures == counts(16, 25480, 17)
+}
+
+test "two discs go ring by ring if each list holds a center" {
+  discs = samples.side_by_side([samples.disc(16, 10), samples.disc(16, 10)])
+  expect hubs(discs) == [0, 161]
+
+  best = reorder_holding(discs, each(Measure.all), first: [161], last: [0])
+  expect best.method == :both_ways and best.measures == counts(16, 4789, 17)
+  expect best.ordering.nodes == List.filled_by(161, index => 161 + index) + downward(0, 161)
+  expect best.comparison.outward == counts(320, 6988, 34)
+  expect best.comparison.inward == counts(320, 6988, 34)
 }
 
 test "inward wins its tie with both ways, on a disc whose center isn't a hub" {
