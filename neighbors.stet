@@ -4,14 +4,14 @@ pub module
 
 import ./src/adjacency { Adjacency }
 import ./src/comparison
-import ./src/connected { are_different_nodes }
 import ./src/cuthill_mckee
 import ./src/from_held { both_ways, inward, outward }
 import ./src/graph
 import ./src/held { Held, has_ends, is_earliest_fault, nothing_has_to_move }
 import ./src/hubs { find_hubs }
 import ./src/measures
-import ./src/ordering { lists_each_node_once }
+import ./src/node_lists { are_different_nodes, has_each_node_once }
+import ./src/ordering
 import ./src/piece_by_piece
 import ./src/pieces { SplitGraph, find_pieces, keeps_together, run_of }
 import ./src/recount { count_alone, is_recount }
@@ -347,7 +347,7 @@ spec fn does_no_worse(split: SplitGraph, order: [Int], other: [Int], goal: Measu
 
 // Each sweep is proved to place every node once, so its list is never refused.
 fn to_ordering(take nodes: List<Int>) -> Ordering {
-  proved require lists_each_node_once(nodes)
+  proved require has_each_node_once(nodes, nodes.size)
   claim result.nodes == old nodes
   claim never panics
 

@@ -1,7 +1,8 @@
 // Each node's neighbors, laid out for the searches and the sweeps.
 part proofs/adjacency
 
-import ./graph { Graph, Link, are_nodes, has_link, stay_inside }
+import ./graph { Graph, Link, has_link, stay_inside }
+import ./node_lists { are_nodes }
 import ./runs { cuts_up, has_between, is_in_run, shuffling_keeps_runs }
 
 // A node's neighbors are targets[starts[node]..starts[node + 1]]. Loops and repeats are left out,

@@ -1,20 +1,12 @@
 // What it means for a list of nodes to be one connected piece of a graph.
 import ./adjacency { Adjacency }
-import ./graph { are_nodes }
+import ./node_lists { are_different_nodes }
 
 pub spec fn is_piece(adjacency: Adjacency, nodes: [Int]) -> Bool {
   nodes.size > 0
     and are_different_nodes(nodes, adjacency.size())
     and is_connected(adjacency, nodes)
     and is_closed(adjacency, nodes)
-}
-
-pub spec fn has_each_node_once(nodes: [Int], node_count: Int) -> Bool {
-  nodes.size == node_count and are_different_nodes(nodes, node_count)
-}
-
-pub spec fn are_different_nodes(nodes: [Int], node_count: Int) -> Bool {
-  are_nodes(nodes, node_count) and nodes.all_distinct(node => node)
 }
 
 // Each node after the first is linked to one that's before it.
@@ -63,15 +55,4 @@ pub proof fn adding_a_piece(adjacency: Adjacency, covered: [Int], piece: [Int], 
   }
 
   has_all_or_none(adjacency, covered, piece)
-}
-
-pub proof fn there_are_no_more_than_all(nodes: [Int], node_count: Int) {
-  require node_count >= 0, are_different_nodes(nodes, node_count)
-  claim nodes.size <= node_count
-  claim (nodes.size == node_count) == every node in 0..node_count { nodes.has(node) }
-
-  pigeonhole_in_range(nodes, node => node, 0, node_count)
-  if every node in 0..node_count { nodes.has(node) } {
-    pigeonhole(range_list(0, node_count), node => node, nodes)
-  }
 }

@@ -3,10 +3,11 @@
 // They order the free nodes, by their numbers in the graph that's left. `whole` has the neighbors
 // in the whole graph, and `rest` those in what's left.
 import ./adjacency { Adjacency }
-import ./connected { are_different_nodes, has_each_node_once, there_are_no_more_than_all }
-import ./graph { are_nodes }
 import ./held { Held }
 import ./hubs { is_hub }
+import ./node_lists {
+  are_different_nodes, are_nodes, has_each_node_once, there_are_no_more_than_all,
+}
 import ./ordering { Ordering }
 
 // Sweeps away from the first list. The nodes that it never reaches follow, in the fallback's order.

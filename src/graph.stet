@@ -61,7 +61,3 @@ pub spec fn stay_inside(links: [Link], node_count: Int) -> Bool {
 pub spec fn has_link(links: [Link], a: Int, b: Int) -> Bool {
   any link in links { link.0 == a and link.1 == b or link.0 == b and link.1 == a }
 }
-
-pub spec fn are_nodes(nodes: [Int], node_count: Int) -> Bool {
-  every node in nodes { 0 <= node < node_count }
-}

@@ -1,6 +1,6 @@
 // The nodes that are held at the ends of an ordering, and the graph that's left without them.
-import ./connected { are_different_nodes, has_each_node_once, there_are_no_more_than_all }
 import ./graph { Graph, has_link }
+import ./node_lists { are_different_nodes, has_each_node_once, there_are_no_more_than_all }
 import ./ordering { Ordering }
 
 // Why the lists can't be held. Each case holds the node at fault.

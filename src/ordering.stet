@@ -1,4 +1,5 @@
 // Orderings of a graph's nodes, and the helpers that rearrange data to match one.
+import ./node_lists { has_each_node_once }
 
 // Puts each of the nodes 0..size at a position of its own. A node's position is its new number.
 pub type Ordering {
@@ -29,7 +30,7 @@ const unplaced = -1
 // Makes an ordering from the nodes, first to last. It fails unless the list has each of
 // 0..nodes.size exactly once.
 pub fn Ordering.new(take nodes: List<Int>) -> Ordering fails OrderingError {
-  claim succeeds == lists_each_node_once(old nodes)
+  claim succeeds == has_each_node_once(old nodes, old nodes.size)
   claim if succeeds { result.nodes == old nodes }
   claim terminates
   claim never panics
@@ -104,11 +105,6 @@ pub fn Ordering.arrange_matrix<T: Copy>(self, rows: [List<T>]) -> List<List<T>> 
 
 pub spec fn Ordering.is_identity(self) -> Bool {
   every position, node in @nodes { node == position and @positions[node] == position }
-}
-
-// A list of n different numbers from 0..n can't leave one out.
-pub spec fn lists_each_node_once(nodes: [Int]) -> Bool {
-  (every node in nodes { 0 <= node < nodes.size }) and nodes.all_distinct(node => node)
 }
 
 // Whether looking a number up in `forward`, and the answer in `back`, always gives that number.

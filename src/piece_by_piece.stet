@@ -1,8 +1,8 @@
 // Lets each connected piece have the order that suits it.
 part proofs/piece_by_piece
 
-import ./connected { has_each_node_once }
 import ./measures { Measure, measure_alone, profile_overflows }
+import ./node_lists { has_each_node_once }
 import ./ordering { Ordering }
 import ./pieces {
   Piece, SplitGraph, joining_fills_the_runs, keeps_together, nodes_of, piece_is_new, run_of,

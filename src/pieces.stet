@@ -6,9 +6,10 @@ part proofs/pieces
 
 import ./adjacency { Adjacency }
 import ./connected {
-  adding_a_piece, are_different_nodes, has_each_node_once, has_neighbors_of, is_closed,
-  is_connected, is_piece, pieces_that_meet_are_the_same, there_are_no_more_than_all,
+  adding_a_piece, has_neighbors_of, is_closed, is_connected, is_piece,
+  pieces_that_meet_are_the_same,
 }
+import ./node_lists { are_different_nodes, has_each_node_once, there_are_no_more_than_all }
 import ./runs { cuts_up }
 
 // No node of the piece is farther from `start` than its end is, nor from its end than `start` is.

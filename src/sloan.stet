@@ -6,10 +6,8 @@
 part proofs/sloan
 
 import ./adjacency { Adjacency }
-import ./connected {
-  adding_a_piece, are_different_nodes, has_all_or_none, has_each_node_once, is_closed,
-  there_are_no_more_than_all,
-}
+import ./connected { adding_a_piece, has_all_or_none, is_closed }
+import ./node_lists { are_different_nodes, has_each_node_once, there_are_no_more_than_all }
 import ./pieces { Piece, SplitGraph, keeps_together, nodes_of, piece_is_new }
 
 // These are the weights that Sloan recommends.
