@@ -231,7 +231,7 @@ type FourCandidates {
 
 fn four_candidates(adjacency: Adjacency, goal: Measure) -> FourCandidates {
   split = find_pieces(adjacency)
-  incoming = Ordering.identity(adjacency.node_count())
+  incoming = Ordering.identity(adjacency.node_count)
   by_cuthill_mckee = to_ordering(cuthill_mckee.sweep(split.pieces))
   by_sloan = to_ordering(sloan_sweep.sweep(split))
   by_pieces = choose_by_piece(split, by_cuthill_mckee, by_sloan, goal)
@@ -262,7 +262,7 @@ fn SevenCandidates.get(self, method: HeldMethod) -> read Ordering {
 
 // Orders the graph that's left in seven ways, and puts the held nodes around each.
 fn seven_candidates(graph: Graph, held: Held, goal: Measure) -> SevenCandidates {
-  proved require held.free_numbers.size == graph.node_count
+  proved require held.node_count == graph.node_count
 
   spec left = held.free_graph(graph)
 
@@ -309,11 +309,11 @@ fn choose_by_piece(
 ) -> Ordering {
   proved require keeps_together(split.pieces, by_cuthill_mckee.nodes)
   proved require keeps_together(split.pieces, by_sloan.nodes)
-  claim result.size() == split.adjacency.node_count() and keeps_together(split.pieces, result.nodes)
+  claim result.size() == split.adjacency.node_count and keeps_together(split.pieces, result.nodes)
   claim does_no_worse(split, result.nodes, piece_by_piece.own_orders(split.pieces), goal)
   claim does_no_worse(split, result.nodes, by_cuthill_mckee.nodes, goal)
   claim does_no_worse(split, result.nodes, by_sloan.nodes, goal)
-  claim before measures.profile_overflows() { split.adjacency.node_count() > 3_000_000_000 }
+  claim before measures.profile_overflows() { split.adjacency.node_count > 3_000_000_000 }
 
   options = [to_ordering(piece_by_piece.own_orders(split.pieces)), by_cuthill_mckee, by_sloan]
   nodes = piece_by_piece.choose(split, options, goal)

@@ -8,18 +8,24 @@ import ./runs { cuts_up, has_between, is_in_run, shuffling_keeps_runs }
 // A node's neighbors are targets[starts[node]..starts[node + 1]]. Loops and repeats are left out,
 // and the rest are sorted by rank, so nothing that's built on this depends on how the links were
 // listed.
-pub type Adjacency { starts: List<Int>, targets: List<Int> }
-  claim cuts_up(@starts, @targets.size) and are_nodes(@targets, @starts.size - 1)
+pub type Adjacency {
+  // This is a field so that a `proved require` can read it. If one called an ordinary function, no
+  // program that reaches it could prove a guard by a claim (test/release.sh).
+  pub readonly node_count: Size,
+  starts: List<Int>,
+  targets: List<Int>,
+} where starts.size == node_count + 1
+  claim cuts_up(@starts, @targets.size) and are_nodes(@targets, @node_count)
   // Every link goes both ways.
-  claim every a in 0..@starts.size - 1 {
-    every b in 0..@starts.size - 1 {
+  claim every a in 0..@node_count {
+    every b in 0..@node_count {
       is_in_run(@starts, @targets, a, b) == is_in_run(@starts, @targets, b, a)
     }
   }
 
 pub fn Adjacency.new(graph: Graph) -> Adjacency {
   // No link is lost or made up.
-  claim result.node_count() == graph.node_count
+  claim result.node_count == graph.node_count
   claim every a in 0..graph.node_count {
     every b in 0..graph.node_count {
       result.joins(a, b) == (a != b and has_link(graph.links, a, b))
@@ -32,17 +38,10 @@ pub fn Adjacency.new(graph: Graph) -> Adjacency {
   adjacency
 }
 
-pub fn Adjacency.node_count(self) -> Size { @starts.size - 1 }
-
-// The node count, for a `proved require` and the spec functions that it uses. If one of those
-// called an ordinary function, no program that reaches it could prove a guard by a claim
-// (test/release.sh).
-pub spec fn Adjacency.size(self) -> Int { @starts.size - 1 }
-
 pub spec fn Adjacency.joins(self, a: Int, b: Int) -> Bool {
   opaque
 
-  claim if result { 0 <= a < @node_count() and 0 <= b < @node_count() }
+  claim if result { 0 <= a < @node_count and 0 <= b < @node_count }
   claim result == is_in_run(@starts, @targets, b, a)
 
   is_in_run(@starts, @targets, a, b)
@@ -50,7 +49,7 @@ pub spec fn Adjacency.joins(self, a: Int, b: Int) -> Bool {
 
 pub fn Adjacency.neighbors(self, node: Int) -> [Int] {
   claim every other in result { @joins(node, other) }
-  claim every other in 0..@node_count() {
+  claim every other in 0..@node_count {
     if @joins(node, other) { result.has(other) }
   }
 
@@ -68,7 +67,7 @@ pub fn Adjacency.rank(self, node: Int) -> (Int, Int) { (@degree(node), node) }
 // A counting sort. Each node's entry in `starts` begins at the end of its row, and moves back as
 // the row is filled.
 fn both_directions(graph: Graph) -> Adjacency {
-  claim result.node_count() == graph.node_count
+  claim result.node_count == graph.node_count
   claim every a in 0..graph.node_count {
     every b in 0..graph.node_count { result.joins(a, b) == has_link(graph.links, a, b) }
   }
@@ -105,7 +104,7 @@ fn both_directions(graph: Graph) -> Adjacency {
     prove targets[starts[b]] == a and targets[starts_before[a] - 1] == b
   }
 
-  Adjacency { starts, targets }
+  Adjacency { node_count: graph.node_count, starts, targets }
 }
 
 // Where each node's row ends, with one more entry for the end of them all.
@@ -137,23 +136,22 @@ fn row_ends(graph: Graph) -> List<Int> {
 fn Adjacency.drop_loops_and_repeats(edit self) {
   claim @starts.size == old @starts.size and has_rows_without_loops(@starts, @targets, old self)
 
-  node_count = @node_count()
-  var last_seen_from = List.filled(node_count, -1), kept = 0
-  for node in 0..node_count {
+  var last_seen_from = List.filled(@node_count, -1), kept = 0
+  for node in 0..@node_count {
     spec new_starts = @starts[..node] + [kept]
 
-    invariant 0 <= kept <= @starts[node] and are_nodes(@targets, node_count)
+    invariant 0 <= kept <= @starts[node] and are_nodes(@targets, @node_count)
     invariant cuts_up(new_starts, kept) and has_rows_without_loops(new_starts, @targets, old self)
 
     // The later rows haven't been touched.
-    invariant every later in node..node_count + 1 { @starts[later] == (old @starts)[later] }
+    invariant every later in node..@node_count + 1 { @starts[later] == (old @starts)[later] }
     invariant every at in @starts[node]..@targets.size { @targets[at] == (old @targets)[at] }
 
     spec before = @targets
     last_seen_from[node] = node
     row_start = replace(edit @starts[node], kept)
     for index in row_start..@starts[node + 1] {
-      invariant @starts[node] <= kept <= index and are_nodes(@targets, node_count)
+      invariant @starts[node] <= kept <= index and are_nodes(@targets, @node_count)
       invariant every at, was in before { @starts[node] <= at < kept or @targets[at] == was }
       invariant every other, from in last_seen_from {
         from <= node
@@ -169,18 +167,18 @@ fn Adjacency.drop_loops_and_repeats(edit self) {
     }
   }
 
-  @starts[node_count] = kept
+  @starts[@node_count] = kept
   @targets.truncate(kept)
 }
 
 fn Adjacency.sort_by_rank(edit self) {
   claim @starts == old @starts
-  claim every a in 0..@node_count() {
-    every b in 0..@node_count() { @joins(a, b) == (old self).joins(a, b) }
+  claim every a in 0..@node_count {
+    every b in 0..@node_count { @joins(a, b) == (old self).joins(a, b) }
   }
 
-  ranks = List.filled_by(@node_count(), node => @rank(node))
-  for node in 0..@node_count() {
+  ranks = List.filled_by(@node_count, node => @rank(node))
+  for node in 0..@node_count {
     invariant are_nodes(@targets, ranks.size)
     invariant every a in 0..ranks.size {
       every b in 0..ranks.size { is_in_run(@starts, @targets, a, b) == (old self).joins(a, b) }

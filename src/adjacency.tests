@@ -11,7 +11,7 @@ test "loops and repeats are left out, and nodes with few neighbors come first" {
 test "each node's neighbors are those that a scan of the links finds" (sketch: Sketch) {
   graph = sketch.graph()
   adjacency = Adjacency(graph)
-  expect adjacency.node_count() == graph.node_count
+  expect adjacency.node_count == graph.node_count
   for node in 0..graph.node_count {
     expect adjacency.neighbors(node) == model.neighbors(graph, node)
     expect adjacency.degree(node) == model.degree(graph, node)

@@ -4,7 +4,7 @@ import ./node_lists { are_different_nodes }
 
 pub spec fn is_piece(adjacency: Adjacency, nodes: [Int]) -> Bool {
   nodes.size > 0
-    and are_different_nodes(nodes, adjacency.size())
+    and are_different_nodes(nodes, adjacency.node_count)
     and is_connected(adjacency, nodes)
     and is_closed(adjacency, nodes)
 }
@@ -22,7 +22,7 @@ pub spec fn is_closed(adjacency: Adjacency, nodes: [Int]) -> Bool {
 }
 
 pub spec fn has_neighbors_of(adjacency: Adjacency, nodes: [Int], node: Int) -> Bool {
-  every other in 0..adjacency.size() {
+  every other in 0..adjacency.node_count {
     if adjacency.joins(node, other) { nodes.has(other) }
   }
 }
@@ -46,11 +46,11 @@ pub proof fn pieces_that_meet_are_the_same(adjacency: Adjacency, a: [Int], b: [I
 
 // A piece that has one new node has only new nodes.
 pub proof fn adding_a_piece(adjacency: Adjacency, covered: [Int], piece: [Int], new_node: Int) {
-  require are_different_nodes(covered, adjacency.node_count()), is_closed(adjacency, covered)
+  require are_different_nodes(covered, adjacency.node_count), is_closed(adjacency, covered)
   require is_piece(adjacency, piece), piece.has(new_node), not covered.has(new_node)
-  claim are_different_nodes(covered + piece, adjacency.node_count())
+  claim are_different_nodes(covered + piece, adjacency.node_count)
   claim is_closed(adjacency, covered + piece)
-  claim every node in 0..adjacency.node_count() {
+  claim every node in 0..adjacency.node_count {
     (covered + piece).has(node) == (covered.has(node) or piece.has(node))
   }
 

@@ -12,7 +12,7 @@ import ./ordering { Ordering }
 
 // Sweeps away from the first list. The nodes that it never reaches follow, in the fallback's order.
 pub fn outward(whole: Adjacency, held: Held, rest: Adjacency, fallback: Ordering) -> List<Int> {
-  require whole.node_count() == held.node_count(), rest.node_count() == held.free.size
+  require whole.node_count == held.node_count, rest.node_count == held.free.size
   require fallback.size() == held.free.size
   claim has_each_node_once(result, held.free.size)
 
@@ -23,7 +23,7 @@ pub fn outward(whole: Adjacency, held: Held, rest: Adjacency, fallback: Ordering
 
 // Finishes at the last list. The nodes that it never reaches go before, in the fallback's order.
 pub fn inward(whole: Adjacency, held: Held, rest: Adjacency, fallback: Ordering) -> List<Int> {
-  require whole.node_count() == held.node_count(), rest.node_count() == held.free.size
+  require whole.node_count == held.node_count, rest.node_count == held.free.size
   require fallback.size() == held.free.size
   claim has_each_node_once(result, held.free.size)
 
@@ -35,7 +35,7 @@ pub fn inward(whole: Adjacency, held: Held, rest: Adjacency, fallback: Ordering)
 // Sweeps away from the whole first list, and then finishes at the whole last list with the nodes
 // that are left. Those that neither reaches go between, in the fallback's order.
 pub fn both_ways(whole: Adjacency, held: Held, rest: Adjacency, fallback: Ordering) -> List<Int> {
-  require whole.node_count() == held.node_count(), rest.node_count() == held.free.size
+  require whole.node_count == held.node_count, rest.node_count == held.free.size
   require fallback.size() == held.free.size
   claim has_each_node_once(result, held.free.size)
 
@@ -62,8 +62,8 @@ fn Queue.new(node_count: Size) -> Queue {
 
 // Adds the free nodes that the roots lead to, unless an earlier search has reached them.
 fn Queue.search(edit self, whole: Adjacency, held: Held, rest: Adjacency, roots: [Int]) {
-  proved require whole.size() == held.free_numbers.size and rest.size() == held.free.size
-  proved require are_nodes(roots, held.free_numbers.size) and @is_queued.size == held.free.size
+  proved require whole.node_count == held.node_count and rest.node_count == held.free.size
+  proved require are_nodes(roots, held.node_count) and @is_queued.size == held.free.size
   claim @is_queued.size == old @is_queued.size and @nodes.size >= old @nodes.size
 
   var next = @nodes.size
@@ -95,6 +95,7 @@ fn Queue.add_new(edit self, nodes: [Int]) {
 
 // The nodes that aren't in the queue, in the given order.
 fn Queue.unreached(self, ordering: Ordering) -> List<Int> {
+  // `ordering.size()` is an ordinary function, so calling it here would break a caller's release.
   proved require ordering.nodes.size == @is_queued.size
   claim has_each_node_once(@nodes + result, ordering.size())
 

@@ -17,6 +17,8 @@ HoldError is Shown {
 
 // Each node of a graph is in exactly one of `first`, `free` and `last`.
 pub type Held {
+  // This is a field for the same reason as Adjacency's.
+  pub readonly node_count: Size,
   pub readonly first: List<Int>,
   // These are lowest first. A free node's index here is its number in the graph that's left, so
   // a tie that goes to the lower number goes the same way in both graphs.
@@ -24,15 +26,15 @@ pub type Held {
   pub readonly last: List<Int>,
   // Each node's index in `free`, or none if it's held.
   pub readonly free_numbers: List<Int?>,
-}
-  claim has_each_node_once(@first + @free + @last, @free_numbers.size)
+} where free_numbers.size == node_count
+  claim has_each_node_once(@first + @free + @last, @node_count)
   claim is_rising(@free) and numbers_each(@free_numbers, @free)
 
 pub fn Held.new(node_count: Size, first: [Int], last: [Int]) -> Held fails HoldError {
   claim succeeds == are_different_nodes(first + last, node_count)
   claim if fails HoldError(fault) { is_earliest_fault(fault, first + last, node_count) }
   claim if succeeds {
-    result.first == first and result.last == last and result.node_count() == node_count
+    result.first == first and result.last == last and result.node_count == node_count
   }
 
   marks = mark_held(node_count, first + last)
@@ -50,14 +52,12 @@ pub fn Held.new(node_count: Size, first: [Int], last: [Int]) -> Held fails HoldE
   }
 
   proof there_are_no_more_than_all(first + free + last, node_count)
-  Held { first, free, last, free_numbers }
+  Held { node_count, first, free, last, free_numbers }
 }
-
-pub fn Held.node_count(self) -> Size { @free_numbers.size }
 
 // The graph that's left when the held nodes and their links are taken out.
 pub fn Held.free_graph(self, graph: Graph) -> Graph {
-  require graph.node_count == @node_count()
+  require graph.node_count == @node_count
   claim result.node_count == @free.size
   claim every a in 0..@free.size {
     every b in 0..@free.size {
@@ -73,7 +73,7 @@ pub fn Held.free_graph(self, graph: Graph) -> Graph {
 // numbers in the whole graph.
 pub fn Held.around(self, free_ordering: Ordering) -> List<Int> {
   require free_ordering.size() == @free.size
-  claim has_each_node_once(result, @node_count())
+  claim has_each_node_once(result, @node_count)
   claim has_ends(result, @first, @last)
   claim every position, number in free_ordering.nodes {
     result[@first.size + position] == @free[number]
@@ -118,8 +118,8 @@ pub spec fn has_ends(nodes: [Int], first: [Int], last: [Int]) -> Bool {
 
 // If the held nodes are in their places already, then so are the free ones.
 pub proof fn nothing_has_to_move(held: Held) {
-  require has_ends(range_list(0, held.node_count()), held.first, held.last)
-  claim held.first + held.free + held.last == range_list(0, held.node_count())
+  require has_ends(range_list(0, held.node_count), held.first, held.last)
+  claim held.first + held.free + held.last == range_list(0, held.node_count)
 
   from = held.first.size
   to = from + held.free.size

@@ -5,7 +5,7 @@ const min_degree = 16
 
 // The hubs, lowest first.
 pub fn find_hubs(adjacency: Adjacency) -> List<Int> {
-  List.filled_by(adjacency.node_count(), node => node).filter(node => is_hub(adjacency, node))
+  List.filled_by(adjacency.node_count, node => node).filter(node => is_hub(adjacency, node))
 }
 
 // A hub has 16 neighbors or more, and over half of them have at most a quarter as many as it has.

@@ -37,7 +37,7 @@ pub fn measure(graph: Graph, ordering: Ordering) -> Measures {
 // Measures the nodes at the positions from..to as a graph of their own, in time proportional to
 // just those nodes and their links.
 pub fn measure_alone(adjacency: Adjacency, ordering: Ordering, from: Int, to: Int) -> Measures {
-  require ordering.size() == adjacency.node_count(), 0 <= from <= to <= ordering.size()
+  require ordering.size() == adjacency.node_count, 0 <= from <= to <= ordering.size()
 
   spec nodes = ordering.nodes[from..to]
 
@@ -60,7 +60,8 @@ pub fn measure_alone(adjacency: Adjacency, ordering: Ordering, from: Int, to: In
 
 // How far back the node at this position reaches, if the nodes before `from` are left out.
 fn reach_after(adjacency: Adjacency, ordering: Ordering, from: Int, position: Int) -> Int {
-  proved require ordering.nodes.size == adjacency.size()
+  // `ordering.size()` is an ordinary function, so calling it here would break a caller's release.
+  proved require ordering.nodes.size == adjacency.node_count
     and 0 <= from <= position < ordering.nodes.size
   claim 0 <= result <= position - from
   claim result == 0 or adjacency.joins(ordering.nodes[position], ordering.nodes[position - result])

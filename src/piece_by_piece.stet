@@ -22,10 +22,10 @@ pub fn own_orders(pieces: [Piece]) -> List<Int> {
 // Takes each piece's order from the option that does best for that piece alone, and from the first
 // of those on a tie. The options have to put the pieces one after another, as a sweep does.
 pub fn choose(split: SplitGraph, options: [Ordering], goal: Measure) -> List<Int> {
-  require options.size > 0, options.all(option => option.size() == split.adjacency.node_count())
-  claim result.size == split.adjacency.node_count()
+  require options.size > 0, options.all(option => option.size() == split.adjacency.node_count)
+  claim result.size == split.adjacency.node_count
   claim every index in 0..split.pieces.size { has_best_run(split, options, goal, index, result) }
-  claim before profile_overflows() { split.adjacency.node_count() > 3_000_000_000 }
+  claim before profile_overflows() { split.adjacency.node_count > 3_000_000_000 }
 
   var nodes = List<Int>()
   for index, piece in split.pieces {

@@ -26,7 +26,7 @@ pub spec fn Piece.is_in(self, adjacency: Adjacency) -> Bool {
 // here because every importer would have to prove a `proved require` on a `pub` function again.
 pub type SplitGraph { pub readonly adjacency: read Adjacency, pub readonly pieces: List<Piece> }
   claim every piece in @pieces { piece.is_in(@adjacency) }
-  claim has_each_node_once(nodes_of(@pieces), @adjacency.node_count())
+  claim has_each_node_once(nodes_of(@pieces), @adjacency.node_count)
 
 pub spec fn nodes_of(pieces: [Piece]) -> [Int] { pieces.flat_map(piece => piece.from_end.nodes) }
 
@@ -85,7 +85,7 @@ pub fn find_pieces(adjacency: Adjacency) -> SplitGraph {
   // The number of searches grows with the number of pieces, and not with their sizes.
   claim Searcher.levels_from.calls.size <= 111 * result.pieces.size
 
-  node_count = adjacency.node_count()
+  node_count = adjacency.node_count
   var searcher = Searcher { adjacency, is_seen: List.filled(node_count, false) }
   var has_piece = List.filled(node_count, false), pieces = List<Piece>()
   for node in 0..node_count {
@@ -122,10 +122,10 @@ pub fn find_pieces(adjacency: Adjacency) -> SplitGraph {
 // `is_seen` is all false between searches. They share it so that each takes time in proportion to
 // its own piece, and not to the whole graph.
 type Searcher { adjacency: read Adjacency, is_seen: List<Bool> }
-  claim @is_seen.size == @adjacency.node_count() and every is_seen in @is_seen { not is_seen }
+  claim @is_seen.size == @adjacency.node_count and every is_seen in @is_seen { not is_seen }
 
 fn Searcher.find_ends(edit self, first_try: Int) -> Piece {
-  proved require 0 <= first_try < @adjacency.size()
+  proved require 0 <= first_try < @adjacency.node_count
   claim @adjacency == old @adjacency
   claim result.is_in(@adjacency) and result.from_end.nodes.has(first_try)
 
@@ -174,7 +174,7 @@ fn Searcher.best_from_far_side(edit self, near: Levels) -> Levels {
 }
 
 fn Searcher.levels_from(edit self, root: Int) -> Levels {
-  proved require 0 <= root < @adjacency.size()
+  proved require 0 <= root < @adjacency.node_count
   claim @adjacency == old @adjacency
   claim is_piece(@adjacency, result.nodes) and result.root() == root
 
@@ -224,7 +224,7 @@ spec fn is_search_so_far(
   nodes.size > 0
     and nodes[0] == root
     and 0 <= done <= nodes.size
-    and is_seen.size == adjacency.node_count()
+    and is_seen.size == adjacency.node_count
     and are_different_nodes(nodes, is_seen.size)
     and is_connected(adjacency, nodes)
     and (every node, is_marked in is_seen { is_marked == nodes.has(node) })

@@ -15,12 +15,12 @@ const distance_weight = 1
 const growth_weight = 2
 
 pub fn sweep(split: SplitGraph) -> List<Int> {
-  claim has_each_node_once(result, split.adjacency.node_count())
+  claim has_each_node_once(result, split.adjacency.node_count)
   claim keeps_together(split.pieces, result)
 
   adjacency = split.adjacency
   pieces = split.pieces
-  states = List.filled(adjacency.node_count(), State {})
+  states = List.filled(adjacency.node_count, State {})
   var sweeper = Sweeper { adjacency, states }
   for count, piece in pieces {
     invariant sweeper.adjacency == adjacency and sweeper.begun == nodes_of(pieces[..count])
@@ -63,7 +63,7 @@ type Sweeper {
   // The nodes of this piece and the earlier ones. The sweep never strays outside them.
   begun: ProofOnly<List<Int>> = proof_only([]),
 }
-  claim @states.size == @adjacency.node_count()
+  claim @states.size == @adjacency.node_count
   claim are_different_nodes(@begun, @states.size) and is_closed(@adjacency, @begun)
   claim every candidate in @queue.items() { @begun.has(candidate.node) }
   claim every node, state in @states { state.stage is :unopened or @begun.has(node) }

@@ -37,7 +37,7 @@ proof fn running_totals_leave_room(ends: [Int], links: [Link]) {
 // The rows that `starts` has so far hold the original's neighbors, but for each node itself.
 spec fn has_rows_without_loops(starts: [Int], targets: [Int], original: Adjacency) -> Bool {
   every a in 0..starts.size - 1 {
-    every b in 0..original.node_count() {
+    every b in 0..original.node_count {
       is_in_run(starts, targets, a, b) == (a != b and original.joins(a, b))
     }
   }

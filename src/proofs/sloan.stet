@@ -54,7 +54,7 @@ spec fn priority_limit(adjacency: Adjacency, states: [State]) -> Int {
 spec fn raises_by(adjacency: Adjacency, states: [State], node: Int) -> Int {
   claim result >= 0
 
-  if 0 <= node < min(states.size, adjacency.size()) and states[node].stage is not :unopened {
+  if 0 <= node < min(states.size, adjacency.node_count) and states[node].stage is not :unopened {
     adjacency.degrees_below(node + 1) - adjacency.degrees_below(node) + 1
   } else {
     0
@@ -68,7 +68,7 @@ proof fn limit_ignores_priorities(adjacency: Adjacency, before: [State], after: 
 }
 
 proof fn opening_lifts_the_limit(adjacency: Adjacency, before: [State], after: [State], node: Int) {
-  require before.size == adjacency.node_count(), 0 <= node < before.size
+  require before.size == adjacency.node_count, 0 <= node < before.size
   require before[node].stage is :unopened,
     after == before.with_item_at(node, State { ..before[node], stage: :open })
   claim priority_limit(adjacency, after)
@@ -76,7 +76,7 @@ proof fn opening_lifts_the_limit(adjacency: Adjacency, before: [State], after: [
 }
 
 proof fn limit_is_small(adjacency: Adjacency, states: [State]) {
-  require states.size == adjacency.node_count()
+  require states.size == adjacency.node_count
   claim priority_limit(adjacency, states) < 1 << 62
 
   prove every count in 0..states.size + 1 {
