@@ -48,8 +48,8 @@ test "the best ordering keeps the rules, by a recount" (sketch: Sketch, goal: Me
   expect best.ordering.inverse().arrange(best.ordering.nodes) == unchanged
   expect best.measures == model.recount(graph, best.ordering.nodes)
 
-  by_pieces = model.piece_by_piece(graph, goal)
-  counts = [unchanged, reverse_cuthill_mckee(graph).nodes, sloan(graph).nodes, by_pieces].map(
+  piece_by_piece = model.piece_by_piece(graph, goal)
+  counts = [unchanged, reverse_cuthill_mckee(graph).nodes, sloan(graph).nodes, piece_by_piece].map(
     nodes => model.recount(graph, nodes)
   )
   expect Method.all.map(method => best.comparison.get(method)) == counts
@@ -119,8 +119,8 @@ test "the mixed parts give every method a win" {
 fn expect_plain_answer(graph: Graph, goal: Measure, seed: u64) {
   (first, last) = samples.held_lists(graph.node_count, model.hubs(graph), seed)
   expected = model.held_candidates(graph, goal, first, last)
-  seven = seven_candidates(graph, Held(graph.node_count, first, last), goal)
-  expect HeldMethod.all.map(method => seven.get(method).nodes) == expected
+  tried = HeldCandidates(graph, Held(graph.node_count, first, last), goal)
+  expect HeldMethod.all.map(method => tried.pick(method).nodes) == expected
 
   counts = expected.map(nodes => model.recount(graph, nodes))
   winner = model.winner(counts, goal, is_first_unchanged: expected[0] == model.all_nodes(graph))

@@ -46,6 +46,16 @@ pub fn Ordering.new(take nodes: List<Int>) -> Ordering fails OrderingError {
   Ordering { nodes, positions }
 }
 
+// Each sweep is proved to place every node once, so its list is never refused. This isn't `pub`,
+// since every importer would then have to prove its `proved require` again.
+internal fn to_ordering(take nodes: List<Int>) -> Ordering {
+  proved require has_each_node_once(nodes, nodes.size)
+  claim result.nodes == old nodes
+  claim never panics
+
+  Ordering(nodes) catch e { panic("a sweep went wrong: {e}") }
+}
+
 // The ordering that leaves each node where it is.
 pub fn Ordering.identity(size: Size) -> Ordering {
   claim result.nodes.size == size and result.is_identity()

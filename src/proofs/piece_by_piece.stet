@@ -2,7 +2,7 @@
 part of piece_by_piece
 
 // Runs that come from different orderings can't share a node, since each stays in its own piece.
-pub proof fn mixing_runs(split: SplitGraph, options: [Ordering], order: [Int]) {
+proof fn mixing_runs(split: SplitGraph, options: [Ordering], order: [Int]) {
   require order.size == split.adjacency.node_count
   require every option in options { keeps_together(split.pieces, option.nodes) }
   require every index in 0..split.pieces.size {
