@@ -1,4 +1,5 @@
 // Decides which candidate is best.
+import arrays
 import ./measures { Measure, Measures }
 
 // Where an ordering came from. `incoming` is the numbering that the graph already had.
@@ -25,42 +26,10 @@ pub fn Comparison.get(self, method: Method) -> Measures {
 // The method that does best on a measure. The incoming order keeps any tie on that measure. Among
 // the rest, the other two measures settle a tie, and then the one that Method lists first wins.
 pub fn Comparison.winner(self, goal: Measure) -> Method {
-  claim every method: Method { @get(result).get(goal) <= @get(method).get(goal) }
-  claim result is :incoming or @get(result).get(goal) < @incoming.get(goal)
-  claim result is :incoming
-    or every method: Method { not is_better(@get(method), @get(result), goal) }
+  claim is_winner(Int(result), Method.all.map(method => @get(method)), goal, incoming_moves: false)
 
-  claim every method: Method {
-    if Int(method) < Int(result) { is_better(@get(result), @get(method), goal) }
-  }
-
-  best = Method.all.min_by(method => rank(@get(method), goal)) else panic("there are four methods")
-  if @get(best).get(goal) < @incoming.get(goal) { best } else { :incoming }
-}
-
-// The goal's measure, and then the other two, in the order in which they settle a tie.
-fn rank(measures: Measures, goal: Measure) -> (Int, Int, Int) {
-  match goal {
-    :bandwidth => (measures.bandwidth, measures.profile, measures.wavefront)
-    :profile => (measures.profile, measures.wavefront, measures.bandwidth)
-    :wavefront => (measures.wavefront, measures.profile, measures.bandwidth)
-  }
-}
-
-// Whether a beats b on the goal, or ties with it there and does better on the other two. This is
-// written without `rank` or `Measures.get`, so that a slip there can't change the claims too.
-pub spec fn is_better(a: Measures, b: Measures, goal: Measure) -> Bool {
-  match goal {
-    :bandwidth if a.bandwidth != b.bandwidth => a.bandwidth < b.bandwidth
-    :bandwidth if a.profile != b.profile => a.profile < b.profile
-    :bandwidth => a.wavefront < b.wavefront
-    :profile if a.profile != b.profile => a.profile < b.profile
-    :profile if a.wavefront != b.wavefront => a.wavefront < b.wavefront
-    :profile => a.bandwidth < b.bandwidth
-    :wavefront if a.wavefront != b.wavefront => a.wavefront < b.wavefront
-    :wavefront if a.profile != b.profile => a.profile < b.profile
-    :wavefront => a.bandwidth < b.bandwidth
-  }
+  candidates = arrays.map(Method.all, method => @get(method))
+  Method.all[find_winner(candidates, goal, incoming_moves: false)]
 }
 
 // Where an ordering with held nodes came from. The first four order the free nodes as they would
@@ -103,17 +72,57 @@ pub fn HeldComparison.get(self, method: HeldMethod) -> Measures {
 // it moves a node. Otherwise the other two measures settle a tie, and then the one that HeldMethod
 // lists first wins.
 pub fn HeldComparison.winner(self, goal: Measure) -> HeldMethod {
-  claim every method: HeldMethod { @get(result).get(goal) <= @get(method).get(goal) }
-  claim @incoming_moves or result is :incoming or @get(result).get(goal) < @incoming.get(goal)
-  claim if @incoming_moves or result is not :incoming {
-    every method: HeldMethod { not is_better(@get(method), @get(result), goal) }
-  }
+  claim is_winner(Int(result), HeldMethod.all.map(method => @get(method)), goal, @incoming_moves)
 
-  claim every method: HeldMethod {
-    if Int(method) < Int(result) { is_better(@get(result), @get(method), goal) }
-  }
+  candidates = arrays.map(HeldMethod.all, method => @get(method))
+  HeldMethod.all[find_winner(candidates, goal, @incoming_moves)]
+}
 
-  best =
-    HeldMethod.all.min_by(method => rank(@get(method), goal)) else panic("there are seven methods")
-  if @incoming_moves or @get(best).get(goal) < @incoming.get(goal) { best } else { :incoming }
+// Returns the index of the candidate that wins. The one at index 0 is the incoming order.
+fn find_winner(candidates: [Measures], goal: Measure, incoming_moves: Bool) -> Int {
+  require candidates.size > 0
+  claim is_winner(result, candidates, goal, incoming_moves)
+
+  best = candidates.find_min_by(measures => rank(measures, goal)) else panic("there's a candidate")
+  if incoming_moves or candidates[best].get(goal) < candidates[0].get(goal) { best } else { 0 }
+}
+
+// The goal's measure, and then the other two, in the order in which they settle a tie.
+fn rank(measures: Measures, goal: Measure) -> (Int, Int, Int) {
+  match goal {
+    :bandwidth => (measures.bandwidth, measures.profile, measures.wavefront)
+    :profile => (measures.profile, measures.wavefront, measures.bandwidth)
+    :wavefront => (measures.wavefront, measures.profile, measures.bandwidth)
+  }
+}
+
+// No candidate beats the winner on the goal, and it's better than each earlier one. The incoming
+// order keeps a tie on the goal, unless it moves a node. In any other case, no candidate is better.
+spec fn is_winner(index: Int, candidates: [Measures], goal: Measure, incoming_moves: Bool) -> Bool {
+  if not 0 <= index < candidates.size { return false }
+  winner = candidates[index]
+  keeps_incoming = not incoming_moves and candidates[0].get(goal) == winner.get(goal)
+  (every other in candidates { winner.get(goal) <= other.get(goal) })
+    and (every earlier in 0..index { is_better(winner, candidates[earlier], goal) })
+    and if keeps_incoming {
+      index == 0
+    } else {
+      every other in candidates { not is_better(other, winner, goal) }
+    }
+}
+
+// Whether a beats b on the goal, or ties with it there and does better on the other two. This is
+// written without `rank` or `Measures.get`, so that a slip there can't change the claims too.
+pub spec fn is_better(a: Measures, b: Measures, goal: Measure) -> Bool {
+  match goal {
+    :bandwidth if a.bandwidth != b.bandwidth => a.bandwidth < b.bandwidth
+    :bandwidth if a.profile != b.profile => a.profile < b.profile
+    :bandwidth => a.wavefront < b.wavefront
+    :profile if a.profile != b.profile => a.profile < b.profile
+    :profile if a.wavefront != b.wavefront => a.wavefront < b.wavefront
+    :profile => a.bandwidth < b.bandwidth
+    :wavefront if a.wavefront != b.wavefront => a.wavefront < b.wavefront
+    :wavefront if a.profile != b.profile => a.profile < b.profile
+    :wavefront => a.bandwidth < b.bandwidth
+  }
 }
