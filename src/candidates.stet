@@ -2,7 +2,7 @@
 import ./adjacency { Adjacency }
 import ./comparison { Comparison, HeldComparison, HeldMethod, Method }
 import ./cuthill_mckee
-import ./from_held { both_ways, inward, outward }
+import ./from_held { HeldGraph }
 import ./graph { Graph }
 import ./held { Held, has_ends, nothing_has_to_move }
 import ./measures { Measure, measure, profile_overflows }
@@ -21,15 +21,11 @@ pub type Candidates {
 
 pub fn Candidates.new(adjacency: Adjacency, goal: Measure) -> Candidates {
   split = find_pieces(adjacency)
+  incoming = Ordering.identity(adjacency.node_count)
   by_cuthill_mckee = to_ordering(cuthill_mckee.sweep(split.pieces))
   by_sloan = to_ordering(sloan_sweep.sweep(split))
   piece_by_piece = choose_by_piece(split, by_cuthill_mckee, by_sloan, goal)
-  Candidates {
-    incoming: Ordering.identity(adjacency.node_count),
-    reverse_cuthill_mckee: by_cuthill_mckee,
-    sloan: by_sloan,
-    piece_by_piece,
-  }
+  Candidates { incoming, reverse_cuthill_mckee: by_cuthill_mckee, sloan: by_sloan, piece_by_piece }
 }
 
 // This uses the candidates up, so that the winner needn't be copied.
@@ -82,12 +78,9 @@ pub fn HeldCandidates.new(graph: Graph, held: Held, goal: Measure) -> HeldCandid
   claim result.usual.piece_by_piece.nodes == held.around(by_pieces_of(left, goal))
   claim before profile_overflows() { graph.node_count > 3_000_000_000 }
 
-  whole = Adjacency(graph)
-  rest = Adjacency(held.free_graph(graph))
-  free = Candidates(rest, goal)
-  by_outward = to_ordering(outward(whole, held, rest, free.reverse_cuthill_mckee))
-  by_inward = to_ordering(inward(whole, held, rest, free.reverse_cuthill_mckee))
-  by_both_ways = to_ordering(both_ways(whole, held, rest, free.reverse_cuthill_mckee))
+  held_graph = HeldGraph(graph, held)
+  free = Candidates(held_graph.rest, goal)
+  fallback = free.reverse_cuthill_mckee
   HeldCandidates {
     usual: Candidates {
       incoming: to_ordering(held.around(free.incoming)),
@@ -95,9 +88,9 @@ pub fn HeldCandidates.new(graph: Graph, held: Held, goal: Measure) -> HeldCandid
       sloan: to_ordering(held.around(free.sloan)),
       piece_by_piece: to_ordering(held.around(free.piece_by_piece)),
     },
-    outward: to_ordering(held.around(by_outward)),
-    inward: to_ordering(held.around(by_inward)),
-    both_ways: to_ordering(held.around(by_both_ways)),
+    outward: to_ordering(held.around(held_graph.sweep(:outward, fallback))),
+    inward: to_ordering(held.around(held_graph.sweep(:inward, fallback))),
+    both_ways: to_ordering(held.around(held_graph.sweep(:both_ways, fallback))),
   }
 }
 
