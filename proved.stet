@@ -131,4 +131,6 @@ pub proof fn a_new_numbering_wastes_nothing(
     best.ordering.is_identity()
       or every method: HeldMethod { wastes_nothing(best.measures, best.comparison.get(method)) }
   }
+
+  the_other_measures_settle_a_held_tie(graph, goal, first, last)
 }

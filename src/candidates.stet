@@ -38,7 +38,8 @@ pub fn Candidates.pick(take self, method: Method) -> Ordering {
   }
 }
 
-pub fn Candidates.compare(self, graph: Graph) -> Comparison {
+// This is inline so that the orderings' sizes are proved at each call, where they're known.
+pub inline fn Candidates.compare(self, graph: Graph) -> Comparison {
   Comparison {
     incoming: measure(graph, @incoming),
     reverse_cuthill_mckee: measure(graph, @reverse_cuthill_mckee),
@@ -106,8 +107,8 @@ pub fn HeldCandidates.pick(take self, method: HeldMethod) -> Ordering {
   }
 }
 
-// `unchanged` is the numbering that the graph came with.
-pub fn HeldCandidates.compare(self, graph: Graph, unchanged: Ordering) -> HeldComparison {
+// `unchanged` is the numbering that the graph came with. This is inline for the same reason.
+pub inline fn HeldCandidates.compare(self, graph: Graph, unchanged: Ordering) -> HeldComparison {
   usual = @usual.compare(graph)
   HeldComparison {
     incoming: usual.incoming,

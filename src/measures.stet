@@ -89,6 +89,8 @@ fn from_reaches(positions: [Int], reaches: [Int], links: ProofOnly<List<Link>>) 
   proved require every node, found in reaches { found == reach(links, positions, node) }
   claim is_recount(result, links, positions)
 
+  prove every node, position in positions { reach(links, positions, node) <= position }
+
   // A node is open exactly from its earliest neighbor's position through its own.
   prove every step in 0..positions.size {
     open_count(links, positions, step) == runs_at(positions, reaches, positions.size, step)
