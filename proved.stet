@@ -1,5 +1,6 @@
 // Laws that take more than one call to state. This file is only here for its proofs, and the
 // package's users can't import it.
+// allow(not-assumed): No program can import these laws, so none needs to assume them.
 import ./neighbors {
   Graph, HeldMethod, Measure, Measures, Method, Ordering, reorder, reorder_holding,
 }

@@ -3,7 +3,7 @@
 // It begins at a piece's start, and then keeps choosing among the nodes that are open or beside an
 // open one. It prefers a node that's far from the end, so that none is left behind, and one that
 // would open few others.
-part proofs/sloan
+part sloan_terms, proofs/sloan
 
 import ./adjacency { Adjacency }
 import ./connected { adding_a_piece, has_all_or_none, is_closed }
