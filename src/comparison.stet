@@ -1,5 +1,4 @@
 // Decides which candidate is best.
-import arrays
 import ./measures { Measure, Measures }
 
 // Where an ordering came from. `incoming` is the numbering that the graph already had.
@@ -28,7 +27,7 @@ pub fn Comparison.get(self, method: Method) -> Measures {
 pub fn Comparison.winner(self, goal: Measure) -> Method {
   claim is_winner(Int(result), Method.all.map(method => @get(method)), goal, incoming_moves: false)
 
-  candidates = arrays.map(Method.all, method => @get(method))
+  candidates = [@incoming, @reverse_cuthill_mckee, @sloan, @piece_by_piece]
   Method.all[find_winner(candidates, goal, incoming_moves: false)]
 }
 
@@ -74,7 +73,16 @@ pub fn HeldComparison.get(self, method: HeldMethod) -> Measures {
 pub fn HeldComparison.winner(self, goal: Measure) -> HeldMethod {
   claim is_winner(Int(result), HeldMethod.all.map(method => @get(method)), goal, @incoming_moves)
 
-  candidates = arrays.map(HeldMethod.all, method => @get(method))
+  candidates = [
+    @incoming,
+    @reverse_cuthill_mckee,
+    @sloan,
+    @piece_by_piece,
+    @outward,
+    @inward,
+    @both_ways,
+  ]
+
   HeldMethod.all[find_winner(candidates, goal, @incoming_moves)]
 }
 
